@@ -1,0 +1,21 @@
+// The stored data, and the rules that every change to it has to pass.
+import server/saved_state { Tx }
+import server/store
+import ./survey { Survey }
+
+pub type State { pub surveys: store.Table<Text, Survey> = store.Table() }
+pub State is store.Tables
+
+pub const database = saved_state.Database<State>.new()
+
+pub State is saved_state.Stored {
+  keeps_members = true
+
+  fn rules(before: State, after: State, edit tx: Tx) {
+    // A new table won't compile until it's listed here.
+    State { surveys } = after
+
+    none_removed = surveys.all_changes(before.surveys, (_, _, survey) => survey is not none)
+    tx.guard_rule("no survey is removed", none_removed)
+  }
+}
