@@ -1,9 +1,16 @@
 // The stored data, and the rules that every change to it has to pass.
 import server/saved_state { Tx }
 import server/store
+import ./person { Person }
 import ./survey { Survey }
 
-pub type State { pub surveys: store.Table<Text, Survey> = store.Table() }
+pub const admin_role = 1
+
+pub type State {
+  pub people: store.Table<Text, Person> = store.Table(),  // by member id
+  pub surveys: store.Table<Text, Survey> = store.Table(),
+}
+
 pub State is store.Tables
 
 pub const database = saved_state.Database<State>.new()
@@ -13,7 +20,10 @@ pub State is saved_state.Stored {
 
   fn rules(before: State, after: State, edit tx: Tx) {
     // A new table won't compile until it's listed here.
-    State { surveys } = after
+    State { people, surveys } = after
+
+    by_admin = people.all_changes(before.people, (_, _, _) => tx.role >= admin_role)
+    tx.guard_rule("only the admin gives duties", by_admin)
 
     none_removed = surveys.all_changes(before.surveys, (_, _, survey) => survey is not none)
     tx.guard_rule("no survey is removed", none_removed)

@@ -2,6 +2,7 @@
 import json { Json }
 import server/http { Created, Reply, Request, Response, SignedIn }
 import server/verbs { Verbs }
+import ./access
 import ./state { database }
 import ./survey { Parcel, Stamp, Survey, Unit }
 
@@ -13,8 +14,7 @@ data NewSurvey is Json { parcel: Parcel, unit: Unit }
 
 fn open(caller: SignedIn<Text>, request: Request, new: NewSurvey) -> Response {
   database.write(request, caller, (state, tx) => {
-    member = tx.members.get(tx.user_id) else panic("a signed-in caller is a member")
-    opened = Stamp { person: tx.user_id, name: member.name, at: tx.now }
+    opened = access.permit(state, tx, :open)
     id = tx.new_id()
     state.surveys.insert(id, Survey { parcel: new.parcel, unit: new.unit, opened })
     Created(SurveyView { id, parcel: new.parcel, unit: new.unit, opened }).respond()

@@ -1,0 +1,27 @@
+// Who may do what. Everyone who is signed in works for the firm, and may read every survey.
+import error
+import server/saved_state { Tx }
+import ./person { Duty }
+import ./state { State }
+import ./survey { Stamp }
+
+pub type Action = open
+
+table may(duty: Duty, action: Action) -> Bool {
+  :field_crew or :surveyor | :open => true
+  _                        | _     => false
+}
+
+// Fails with 403 unless the person making this change may take the action. It reads their duties
+// inside the change, so one that has just been taken away no longer counts.
+pub fn permit(state: State, tx: Tx, action: Action) -> Stamp {
+  is_allowed =
+    state.people.get(tx.user_id) is some(person) and person.duties.any(duty => may(duty, action))
+
+  if not is_allowed {
+    fail error.forbidden("your duties don't include that", code: "not_your_duty")
+  }
+
+  member = tx.members.get(tx.user_id) else panic("a signed-in caller is a member")
+  Stamp { person: tx.user_id, name: member.name, at: tx.now }
+}
