@@ -1,0 +1,47 @@
+// Reads set phrases from the front of a text, whatever their case and the spaces between them.
+import unicode
+
+pub type Scanner { pub readonly rest: Str }
+
+pub fn Scanner.new(text: Str) -> Scanner { Scanner { rest: unicode.trim(text) } }
+
+pub fn Scanner.is_done(self) -> Bool { @rest.is_empty() }
+
+// Moves past `size` bytes, and any spaces after them.
+fn Scanner.skip(edit self, size: Size) { @rest = unicode.trim(@rest[size..]) }
+
+fn Scanner.accept_word(edit self, word: Str) -> Bool {
+  if not @rest.first_bytes(word.size).equals_no_case_ascii(word) { return false }
+
+  // "N" isn't the start of "North", though it may touch a number, as in "N45".
+  goes_on = @rest.get(word.size) is some(next) and next.is_letter()
+  if goes_on and word[word.size - 1].is_letter() { return false }
+  @skip(word.size)
+  true
+}
+
+// Moves past `phrase` if all of it comes next, and otherwise stays where it is.
+pub fn Scanner.accept(edit self, phrase: Str) -> Bool {
+  var ahead = Scanner { rest: @rest }
+  for word in phrase.words() {
+    if not ahead.accept_word(word) { return false }
+  }
+
+  @rest = ahead.rest
+  true
+}
+
+pub fn Scanner.accept_any(edit self, phrases: [Str]) -> Bool {
+  for phrase in phrases {
+    if @accept(phrase) { return true }
+  }
+
+  false
+}
+
+// Moves past the characters of `set` that come next, and returns them.
+pub fn Scanner.run_of(edit self, set: AsciiSet) -> Text {
+  run: Text = @rest[..@rest.skip(0, set)]
+  @skip(run.size)
+  run
+}
