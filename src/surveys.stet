@@ -3,8 +3,9 @@ import json { Json }
 import server/http { Created, Reply, Request, Response, SignedIn }
 import server/verbs { Verbs }
 import ./access
+import ./leg { Unit }
 import ./state { database }
-import ./survey { Parcel, Stamp, Survey, Unit }
+import ./survey { Parcel, Stamp, Survey }
 
 pub fn add_routes(edit router: http.Router<Text>) { router.write("POST /surveys", open) }
 

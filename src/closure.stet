@@ -1,0 +1,48 @@
+// How far a loop misses its starting point, and whether that's within the firm's tolerance.
+import json { Json }
+import ./leg { Leg, Legs, Length, perimeter }
+import ./plane { Point, end_of, grains_per_thousandth, root }
+
+// A tolerance of 10,000 lets a loop miss by one part in 10,000 of its perimeter.
+pub type Tolerance = Int where 1 <= it <= 1_000_000
+
+// Misses are shown to one more place than distances are measured.
+pub type Miss = Decimal(4)
+
+pub data Closure is Json {
+  perimeter: Length,
+  miss: Miss,
+  north: Miss,  // How far north of its start the loop ends.
+  east: Miss,
+  precision: Int?,  // It misses by one part in this many. None if the miss is too small to show.
+  tolerance: Tolerance,
+  is_within_tolerance: Bool,
+}
+
+// Whether a loop of this perimeter may end at `end`. It compares squares, so that no root is
+// rounded, and a miss of exactly the tolerance passes.
+pub fn is_within(end: Point, length: Length, tolerance: Tolerance) -> Bool {
+  grains = i128(length.units) * grains_per_thousandth
+  end.squared_length() <= grains * grains / (tolerance * tolerance)
+}
+
+fn shown(grains: Int) -> Miss {
+  Miss.from_ratio(grains, 1_000 * grains_per_thousandth, :half_up) else panic("it only shrinks")
+}
+
+pub fn miss_of(end: Point) -> Miss { shown(end.length()) }
+
+pub fn of(legs: Legs, tolerance: Tolerance) -> Closure {
+  (end, length) = (end_of(legs), perimeter(legs))
+  miss = miss_of(end)
+  grains = i128(length.units) * grains_per_thousandth
+  Closure {
+    perimeter: length,
+    miss,
+    north: shown(end.north),
+    east: shown(end.east),
+    precision: if miss == 0 { none } else { root(grains * grains / end.squared_length()) },
+    tolerance,
+    is_within_tolerance: is_within(end, length, tolerance),
+  }
+}

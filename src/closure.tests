@@ -1,0 +1,57 @@
+import ./bearing { Bearing }
+import ./leg { Distance }
+import ./loops { loop_of, pentagon }
+
+test "a rectangle closes exactly" {
+  closure = of(loop_of("N 100, E 50.5, S 100, W 50.5"), 1_000_000)
+  expect closure.perimeter == 301 and closure.miss == 0
+  expect closure.precision is none and closure.is_within_tolerance
+}
+
+test "the miss is from the start to where the last leg ends" {
+  closure = of(loop_of("N 100.03, E 50, S 100, W 50.04"), 10_000)
+  expect closure.north == 0.03 and closure.east == -0.04 and closure.miss == 0.05
+  expect closure.precision == 6_001 and not closure.is_within_tolerance
+}
+
+// These figures were worked out separately, in floating point.
+test "a pentagon on oblique bearings" {
+  closure = of(pentagon(), 2_500)
+  expect closure.perimeter == 2466.05
+  expect closure.north == -0.7043 and closure.east == 0.5332 and closure.miss == 0.8833
+  expect closure.precision == 2791 and closure.is_within_tolerance
+}
+
+test "a miss of exactly the tolerance passes, and any more doesn't" {
+  exact = loop_of("N 250.05, E 250, S 249.95, W 250")
+  expect of(exact, 10_000).is_within_tolerance
+  expect not of(exact, 10_001).is_within_tolerance
+  expect not of(loop_of("N 250.05, E 250, S 249.949, W 250"), 10_000).is_within_tolerance
+}
+
+test "the longest and shortest loops can be worked out" {
+  straight = of(loop_of("N 45-0-0 E 999999.998, N 45-0-0 E 0.001, N 45-0-0 E 0.001"), 1_000_000)
+  expect (straight.miss - 1_000_000).abs() < 0.001 and not straight.is_within_tolerance
+  expect of(loop_of("N 0.001, S 60-0-0 E 0.001, S 60-0-0 W 0.001"), 1_000_000).is_within_tolerance
+}
+
+test "it agrees with plain trigonometry" (drawn: List<Leg>, tolerance: Tolerance) {
+  legs = Legs.of(loop_of("N 3, E 4, S 5") + drawn) else return
+  var north = 0.0, east = 0.0, length = 0.0
+  for leg in legs {
+    angle = (F64(leg.bearing.azimuth()) / 3600.0).to_radians()
+    distance = F64(leg.distance.units) / 1000.0
+    north += distance * angle.cos()
+    east += distance * angle.sin()
+    length += distance
+  }
+
+  closure = of(legs, tolerance)
+  slack = 0.00005 + length / 1e9  // for rounding what's shown, and each sine
+  expect (F64(closure.north.units) / 1e4 - north).abs() <= slack
+  expect (F64(closure.east.units) / 1e4 - east).abs() <= slack
+
+  excess = north.hypot(east) - length / F64(tolerance)
+  if excess.abs() > slack { expect closure.is_within_tolerance == (excess < 0.0) }
+  if closure.precision is some(ratio) { expect closure.is_within_tolerance == (ratio >= tolerance) }
+}
