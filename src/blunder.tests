@@ -1,0 +1,65 @@
+import ./closure
+import ./loops { leg_of, loop_of, pentagon }
+
+fn named(legs: Legs, tolerance: Tolerance) -> List<(Int, Reading)> {
+  suspects(legs, tolerance).map(suspect => (suspect.leg, suspect.reading))
+}
+
+fn pentagon_with(number: Int, leg: Leg) -> Legs {
+  var legs: List<Leg> = copy pentagon()
+  legs[number - 1] = leg
+  legs
+}
+
+test "swapped digits in a distance point to that leg" {
+  legs = pentagon_with(2, leg_of("S 75-25-00 E 601.45"))
+
+  // Leg 3 is nearly square to leg 2, so swinging it a little closes the loop too, though less well.
+  expect named(legs, 2_500) == [(2, :distance), (3, :bearing)]
+  expect (suspects(legs, 2_500)[0].best_fit.distance - 610.45).abs() < 1
+}
+
+test "a wrong quadrant points to that leg's bearing" {
+  legs = pentagon_with(3, leg_of("S 15-30-00 E 720.48"))
+  expect named(legs, 2_500) == [(3, :bearing)]
+  expect suspects(legs, 2_500)[0].best_fit.bearing.side is :west
+}
+
+test "parallel legs are equally suspect" {
+  expect named(loop_of("N 110, E 50, S 100, W 50"), 10_000) == [(1, :distance), (3, :distance)]
+}
+
+test "with two blunders, the nearest fit is marked as not enough" {
+  found = suspects(loop_of("N 110, E 70, S 100, W 50"), 10_000)
+  expect found.size == 1 and not found[0].would_close
+}
+
+test "a loop that never turns back still gets an answer" {
+  expect suspects(loop_of("N 999999.998, N 0.001, N 0.001"), 1_000_000).size == 1
+}
+
+type LegNumber = Int where 1 <= it <= 5
+type Misread = Length where 0 < it <= 100_000
+
+test "any one blunder is among the suspects" (
+  number: LegNumber,
+  reading: Reading,
+  bearing: Bearing,
+  distance: Misread,
+) {
+  right = pentagon()[number - 1]
+  wrong = if reading is :bearing { Leg { ..right, bearing } } else { Leg { ..right, distance } }
+  legs = pentagon_with(number, wrong)
+  if closure.of(legs, 2_500).is_within_tolerance { return }
+  expect named(legs, 2_500).has((number, reading))
+}
+
+test "each suspect's best fit does what it says" (drawn: List<Leg>, tolerance: Tolerance) {
+  legs = Legs.of(loop_of("N 30, E 40, S 50") + drawn) else return
+  for suspect in suspects(legs, tolerance) {
+    var changed: List<Leg> = copy legs
+    changed[suspect.leg - 1] = suspect.best_fit
+    after = closure.of(Legs.of(changed) else continue, tolerance)
+    expect after.miss == suspect.miss and after.is_within_tolerance == suspect.would_close
+  }
+}
