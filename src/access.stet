@@ -5,11 +5,12 @@ import ./person { Duty }
 import ./state { State }
 import ./survey { Stamp }
 
-pub type Action = open
+pub type Action = open | measure | set_tolerance
 
 table may(duty: Duty, action: Action) -> Bool {
-  :field_crew or :surveyor | :open => true
-  _                        | _     => false
+  :field_crew | :open or :measure       => true
+  :surveyor   | :open or :set_tolerance => true
+  _           | _                       => false
 }
 
 // Fails with 403 unless the person making this change may take the action. It reads their duties

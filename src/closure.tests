@@ -1,4 +1,3 @@
-import ./bearing { Bearing }
 import ./leg { Distance }
 import ./loops { loop_of, pentagon }
 

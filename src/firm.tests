@@ -1,6 +1,7 @@
 // Helpers for the tests that run the real server, on a simulated network, disk and clock.
 import json
-import server/scenarios { TestClient, anonymous, as_user }
+import server/scenarios { Reply, TestClient, anonymous, as_user }
+import ./loops { loop_of }
 
 pub const admin_settings: List<Text> = ["ADMIN_NAME=admin", "ADMIN_PASSWORD=admin password"]
 
@@ -23,3 +24,36 @@ pub fn hire(admin: TestClient, name: Str, duties: Str) -> (TestClient, Text) {
 pub const crew_duties = `{"duties":["field_crew"]}`
 pub const drafter_duties = `{"duties":["drafter"]}`
 pub const lot_7 = `{"parcel":"Lot 7","unit":"feet"}`
+
+pub data Firm { crew: TestClient, drafter: TestClient, checker: TestClient, surveyor: TestClient }
+
+// `prefix` goes before each name, for a test that needs two of everyone.
+pub fn hire_firm(prefix: Str = "") -> Firm {
+  admin = log_in("admin")
+  Firm {
+    crew: hire(admin, "{prefix}cruz", crew_duties).0,
+    drafter: hire(admin, "{prefix}dana", drafter_duties).0,
+    checker: hire(admin, "{prefix}chen", `{"duties":["checker"]}`).0,
+    surveyor: hire(admin, "{prefix}sam", `{"duties":["surveyor"],"license":"LS 4711"}`).0,
+  }
+}
+
+pub const rectangle = "N 100, E 50, S 100, W 50"
+
+// Each step below takes a reply that shows a survey, and acts on that revision of it.
+pub fn step(client: TestClient, name: Str, survey: Reply, take body: json.Writer) -> Reply {
+  path = "/surveys/{survey.text_at("id")}/{name}"
+  client.post(path, body.put("revision", survey.int_at("revision")).finish())
+}
+
+pub fn measure(client: TestClient, survey: Reply, legs: Str = rectangle) -> Reply {
+  step(client, "loop", survey, json.object().put("legs", loop_of(legs)))
+}
+
+pub fn reload(client: TestClient, survey: Reply) -> Reply {
+  client.get("/surveys/{survey.text_at("id")}")
+}
+
+pub fn is_refused(reply: Reply, status: Int, code: Str) -> Bool {
+  reply.status() == status and reply.text_at("error") == code
+}

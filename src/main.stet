@@ -11,13 +11,17 @@ import server/members
 import server/saved_state
 import ./accounts
 import ./people
+import ./records
 import ./state { admin_role, database }
 import ./surveys
+import ./tolerance
 
 fn add_routes(edit router: http.Router<Text>) {
   accounts.add_routes(edit router)
   people.add_routes(edit router)
+  records.add_routes(edit router)
   surveys.add_routes(edit router)
+  tolerance.add_routes(edit router)
   router.health("/healthz", () => true)
 }
 

@@ -1,7 +1,10 @@
 // These tests run the real server on a simulated network, disk and clock.
 import json
 import server/scenarios { anonymous }
-import ./firm { admin_settings, crew_duties, drafter_duties, hire, log_in, lot_7 }
+import ./firm {
+  admin_settings, crew_duties, drafter_duties, hire, hire_firm, is_refused, log_in, lot_7, measure,
+  reload,
+}
 
 fn with_server(scene: fn()) { scenarios.run(main, settings: admin_settings, scene) }
 
@@ -55,5 +58,60 @@ test "a code works once, and the admin can't invite their way into an account" w
     change = `{"password":"sam password","new_password":"a better password"}`
     expect log_in("sam").post("/password", change).status() == 200
     expect anonymous().post("/login", `{"name":"sam","password":"sam password"}`).status() == 401
+  })
+}
+
+test "a loop stays in the field until it closes without crossing" with scenarios {
+  with_server(() => {
+    crew = hire_firm().crew
+    missed = measure(crew, crew.post("/surveys", lot_7), "N 110, E 50, S 100, W 50")
+    expect missed.text_at("stage") == "field"
+    expect missed.json_at("fieldwork.traverse.closure.miss") == "10.0000"
+    expect missed.int_at("fieldwork.traverse.suspects.0.leg") == 1
+
+    crossed = measure(crew, missed, "N 10, E 20, N 10, W 10, S 20, W 10")
+    expect crossed.text_at("stage") == "field"
+    expect crossed.json_at("fieldwork.traverse.crossing") == `{"leg":2,"other_leg":5}`
+
+    accepted = measure(crew, crossed)
+    expect accepted.text_at("stage") == "drafting"
+    expect accepted.text_at("fieldwork.traverse.legs.3.bearing") == `S 90°00'00" W`
+    expect is_refused(measure(crew, accepted), 409, "wrong_stage")
+    expect is_refused(measure(crew, crossed), 409, "out_of_date")
+    expect reload(crew, accepted).body == accepted.body
+  })
+}
+
+test "a leg that can't be kept exactly is refused, and not rounded" with scenarios {
+  with_server(() => {
+    crew = hire_firm().crew
+    path = "/surveys/{crew.post("/surveys", lot_7).text_at("id")}/loop"
+    good = `{"bearing":"N 1-2-3 E","distance":5}`
+    for bad in [
+      `{"bearing":"N 1-2-3.5 E","distance":5}`,
+      `{"bearing":"N 1-2-3 E","distance":5.0001}`,
+      `{"bearing":"N 1-2-3 E","distance":0}`,
+      `{"bearing":"N 1-2-3 E","distance":999991}`,
+    ] {
+      expect crew.post(path, "\{\"revision\":1,\"legs\":[{good},{good},{bad}]}").status() == 400
+    }
+
+    expect crew.post(path, "\{\"revision\":1,\"legs\":[{good},{good}]}").status() == 400
+    expect crew.post(path, "\{\"revision\":1,\"legs\":[{good},{good},{good}]}").status() == 200
+  })
+}
+
+test "a loop is judged by the tolerance that a surveyor has set" with scenarios {
+  with_server(() => {
+    firm = hire_firm()
+    one_in_6000 = "N 100.05, E 50, S 100, W 50"
+    missed = measure(firm.crew, firm.crew.post("/surveys", lot_7), one_in_6000)
+    expect missed.text_at("stage") == "field"
+
+    expect firm.crew.put("/tolerance", `{"tolerance":5000}`).status() == 403
+    expect firm.surveyor.put("/tolerance", `{"tolerance":0}`).status() == 400
+    expect firm.surveyor.put("/tolerance", `{"tolerance":5000}`).status() == 200
+    expect firm.crew.get("/tolerance").int_at("tolerance") == 5_000
+    expect measure(firm.crew, missed, one_in_6000).text_at("stage") == "drafting"
   })
 }

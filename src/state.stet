@@ -1,12 +1,14 @@
 // The stored data, and the rules that every change to it has to pass.
 import server/saved_state { Tx }
 import server/store
+import ./closure { Tolerance }
 import ./person { Person }
 import ./survey { Survey }
 
 pub const admin_role = 1
 
 pub type State {
+  pub tolerance: Tolerance = 10_000,
   pub people: store.Table<Text, Person> = store.Table(),  // by member id
   pub surveys: store.Table<Text, Survey> = store.Table(),
 }
@@ -20,7 +22,7 @@ pub State is saved_state.Stored {
 
   fn rules(before: State, after: State, edit tx: Tx) {
     // A new table won't compile until it's listed here.
-    State { people, surveys } = after
+    State { tolerance: _, people, surveys } = after
 
     by_admin = people.all_changes(before.people, (_, _, _) => tx.role >= admin_role)
     tx.guard_rule("only the admin gives duties", by_admin)

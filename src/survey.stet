@@ -1,7 +1,12 @@
-// One survey of one parcel.
+// One survey of one parcel, and the steps that take it from the field to its seal. Each step
+// returns the next revision, or fails with what to tell its sender.
+import error
 import json { Json }
 import unicode
-import ./leg { Unit }
+import server/store
+import ./closure { Tolerance }
+import ./leg { Legs, Unit }
+import ./traverse { Traverse, judge }
 
 // A parcel's number or name, on one line.
 pub type Parcel = Text where 1 <= it.size <= 200 and is_written(it) and not it.has_controls()
@@ -11,4 +16,37 @@ fn is_written(text: Str) -> Bool { not unicode.trim(text).is_empty() }
 // Who did something, and when. The name is the one that they had then.
 pub data Stamp is Json { person: Text, name: Text, at: Moment }
 
-pub data Survey { parcel: Parcel, unit: Unit, opened: Stamp }
+pub data Fieldwork is Json { traverse: Traverse, by: Stamp }
+
+pub type Survey {
+  pub readonly parcel: Parcel,
+  pub readonly unit: Unit,
+  pub readonly opened: Stamp,
+  pub readonly revision: Int = 1,
+  pub readonly fieldwork: Fieldwork? = none,
+}
+
+pub Survey is Json, store.Row
+
+pub fn Survey.new(parcel: Parcel, unit: Unit, opened: Stamp) -> Survey {
+  Survey { parcel, unit, opened }
+}
+
+// The work that a survey is waiting for.
+pub type Stage = field | drafting
+
+fn Survey.has_accepted_loop(self) -> Bool { @fieldwork is some(work) and work.traverse.passes() }
+
+pub fn Survey.stage(self) -> Stage {
+  if @has_accepted_loop() { :drafting } else { :field }
+}
+
+fn Survey.wrong_stage(self) -> error.Error {
+  error.conflict("that can't be done while the survey's stage is {@stage()}", code: "wrong_stage")
+}
+
+pub fn Survey.measured(self, legs: Legs, tolerance: Tolerance, by: Stamp) -> Survey {
+  if @stage() is not :field { fail @wrong_stage() }
+  fieldwork = Fieldwork { traverse: judge(legs, tolerance), by }
+  Survey { ..self, revision: @revision + 1, fieldwork }
+}

@@ -1,23 +1,57 @@
-// The routes for surveys.
+// The routes that take a survey from the field to its seal.
+import error
 import json { Json }
-import server/http { Created, Reply, Request, Response, SignedIn }
+import server/http { Request, Response, SignedIn }
 import server/verbs { Verbs }
 import ./access
-import ./leg { Unit }
-import ./state { database }
-import ./survey { Parcel, Stamp, Survey }
+import ./leg { Legs, Unit }
+import ./records
+import ./state { database, State }
+import ./survey { Parcel, Survey }
 
-pub fn add_routes(edit router: http.Router<Text>) { router.write("POST /surveys", open) }
+pub fn add_routes(edit router: http.Router<Text>) {
+  router.write("POST /surveys", open)
 
-data SurveyView is Json { id: Text, parcel: Text, unit: Unit, opened: Stamp }
+  // These have something for each of up to a thousand legs.
+  router.with(http.Options { max_body: 2 << 20 }, group => {
+    group.write("POST /surveys/:id/loop", measure)
+  })
+}
 
 data NewSurvey is Json { parcel: Parcel, unit: Unit }
 
 fn open(caller: SignedIn<Text>, request: Request, new: NewSurvey) -> Response {
   database.write(request, caller, (state, tx) => {
-    opened = access.permit(state, tx, :open)
+    survey = Survey(new.parcel, new.unit, access.permit(state, tx, :open))
     id = tx.new_id()
-    state.surveys.insert(id, Survey { parcel: new.parcel, unit: new.unit, opened })
-    Created(SurveyView { id, parcel: new.parcel, unit: new.unit, opened }).respond()
+    state.surveys.insert(id, survey)
+    http.json_of(201, records.view(id, survey))
+  })
+}
+
+// Each step names the revision that its sender was looking at, so that nobody overwrites, approves
+// or signs what they haven't seen.
+fn survey_at(state: State, id: Str, revision: Int) -> Survey {
+  survey = error.found(state.surveys.get(id))
+  if survey.revision != revision {
+    fail error.conflict("the survey is now at revision {survey.revision}", code: "out_of_date")
+  }
+
+  survey
+}
+
+fn save(edit state: State, id: Str, survey: Survey) -> Response {
+  state.surveys.put(id, survey)
+  http.json_of(200, records.view(id, survey))
+}
+
+data NewLoop is Json { revision: Int, legs: Legs }
+
+// A loop that fails is saved too, with its findings, and the survey stays in the field.
+fn measure(caller: SignedIn<Text>, request: Request, id: Str, new: NewLoop) -> Response {
+  database.write(request, caller, (state, tx) => {
+    by = access.permit(state, tx, :measure)
+    survey = survey_at(state, id, new.revision)
+    save(edit state, id, survey.measured(new.legs, state.tolerance, by))
   })
 }

@@ -1,0 +1,22 @@
+// The routes that read surveys.
+import error
+import format { Flat }
+import json { Json }
+import server/http { Request, SignedIn }
+import server/verbs { Verbs }
+import ./state { database }
+import ./survey { Stage, Survey }
+
+pub fn add_routes(edit router: http.Router<Text>) { router.read("GET /surveys/:id", show) }
+
+// Everyone in the firm may see all of a survey.
+pub data SurveyView { id: Text, stage: Stage, survey: Flat<Survey> }
+pub SurveyView is Json
+
+pub fn view(id: Str, survey: Survey) -> SurveyView {
+  SurveyView { id, stage: survey.stage(), survey: Flat(survey) }
+}
+
+fn show(_: SignedIn<Text>, request: Request, id: Str) -> SurveyView {
+  database.read(request, state => view(id, error.found(state.surveys.get(id))))
+}

@@ -1,0 +1,30 @@
+// A loop together with what was found about it.
+import json { Json }
+import server/store
+import ./blunder { Suspect }
+import ./closure { Closure, Tolerance }
+import ./crossing { Crossing }
+import ./leg { Legs }
+
+// Only `judge` makes one, so the findings are always those of these legs.
+pub type Traverse {
+  pub readonly legs: Legs,
+  pub readonly closure: Closure,
+  pub readonly crossing: Crossing?,
+  pub readonly suspects: List<Suspect>,
+}
+
+pub Traverse is Json, store.Row
+
+pub fn Traverse.passes(self) -> Bool { @closure.is_within_tolerance and @crossing is none }
+
+pub fn judge(legs: Legs, tolerance: Tolerance) -> Traverse {
+  found = closure.of(legs, tolerance)
+  closes = found.is_within_tolerance
+  Traverse {
+    legs,
+    closure: found,
+    crossing: crossing.find(legs, closes),
+    suspects: if closes { [] } else { blunder.suspects(legs, tolerance) },
+  }
+}
