@@ -27,3 +27,9 @@ pub fn pentagon() -> Legs {
     "N 26-10-00 E 285.10, S 75-25-00 E 610.45, S 15-30-00 W 720.48, N 01-42-00 W 203.00, N 53-06-00 W 647.02"
   )
 }
+
+// A description of these legs, in feet.
+pub fn written(legs: [Leg]) -> Text {
+  courses = legs.map(leg => "thence {leg.bearing}, {leg.distance} feet")
+  "Beginning at an iron pin; {courses.join(" to a stake; ")} to the point of beginning."
+}
