@@ -1,7 +1,7 @@
 // Helpers for the tests that run the real server, on a simulated network, disk and clock.
 import json
 import server/scenarios { Reply, TestClient, anonymous, as_user }
-import ./loops { loop_of }
+import ./loops { loop_of, written }
 
 pub const admin_settings: List<Text> = ["ADMIN_NAME=admin", "ADMIN_PASSWORD=admin password"]
 
@@ -48,6 +48,10 @@ pub fn step(client: TestClient, name: Str, survey: Reply, take body: json.Writer
 
 pub fn measure(client: TestClient, survey: Reply, legs: Str = rectangle) -> Reply {
   step(client, "loop", survey, json.object().put("legs", loop_of(legs)))
+}
+
+pub fn describe(client: TestClient, survey: Reply, legs: Str = rectangle) -> Reply {
+  step(client, "description", survey, json.object().put("text", written(loop_of(legs))))
 }
 
 pub fn reload(client: TestClient, survey: Reply) -> Reply {

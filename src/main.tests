@@ -2,8 +2,8 @@
 import json
 import server/scenarios { anonymous }
 import ./firm {
-  admin_settings, crew_duties, drafter_duties, hire, hire_firm, is_refused, log_in, lot_7, measure,
-  reload,
+  admin_settings, crew_duties, describe, step, drafter_duties, hire, hire_firm, is_refused, log_in,
+  lot_7, measure, reload,
 }
 
 fn with_server(scene: fn()) { scenarios.run(main, settings: admin_settings, scene) }
@@ -113,5 +113,32 @@ test "a loop is judged by the tolerance that a surveyor has set" with scenarios 
     expect firm.surveyor.put("/tolerance", `{"tolerance":5000}`).status() == 200
     expect firm.crew.get("/tolerance").int_at("tolerance") == 5_000
     expect measure(firm.crew, missed, one_in_6000).text_at("stage") == "drafting"
+  })
+}
+
+test "a description is compared with the accepted loop, and can be redrafted" with scenarios {
+  with_server(() => {
+    firm = hire_firm()
+    missed = measure(firm.crew, firm.crew.post("/surveys", lot_7), "N 110, E 50, S 100, W 50")
+    expect is_refused(describe(firm.drafter, missed), 409, "wrong_stage")
+
+    measured = measure(firm.crew, missed)
+    expect describe(firm.crew, measured).status() == 403
+
+    garbled = step(
+      firm.drafter,
+      "description",
+      measured,
+      json.object().put("text", "Beginning at a pin; go north"),
+    )
+    expect is_refused(garbled, 422, "unreadable")
+    expect garbled.text_at("message") == "course 1: it must start with 'thence'"
+
+    slipped = describe(firm.drafter, measured, "N 100, E 5, S 100, W 50")
+    expect slipped.text_at("stage") == "checking"
+    expect slipped.int_at("description.differences.size") == 1
+    expect slipped.json_at("description.differences.0.measured.distance") == "50.000"
+    expect slipped.json_at("description.differences.0.written.distance") == "5.000"
+    expect describe(firm.drafter, slipped).int_at("description.differences.size") == 0
   })
 }

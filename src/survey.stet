@@ -5,6 +5,8 @@ import json { Json }
 import unicode
 import server/store
 import ./closure { Tolerance }
+import ./comparison { Difference, differences }
+import ./description
 import ./leg { Legs, Unit }
 import ./traverse { Traverse, judge }
 
@@ -18,12 +20,23 @@ pub data Stamp is Json { person: Text, name: Text, at: Moment }
 
 pub data Fieldwork is Json { traverse: Traverse, by: Stamp }
 
+pub type Wording = Text where it.size <= 500_000
+
+// `traverse` is the boundary that someone who followed the text would walk.
+pub data Description is Json {
+  text: Wording,
+  traverse: Traverse,
+  differences: List<Difference>,
+  by: Stamp,
+}
+
 pub type Survey {
   pub readonly parcel: Parcel,
   pub readonly unit: Unit,
   pub readonly opened: Stamp,
   pub readonly revision: Int = 1,
   pub readonly fieldwork: Fieldwork? = none,
+  pub readonly description: Description? = none,
 }
 
 pub Survey is Json, store.Row
@@ -33,11 +46,12 @@ pub fn Survey.new(parcel: Parcel, unit: Unit, opened: Stamp) -> Survey {
 }
 
 // The work that a survey is waiting for.
-pub type Stage = field | drafting
+pub type Stage = field | drafting | checking
 
 fn Survey.has_accepted_loop(self) -> Bool { @fieldwork is some(work) and work.traverse.passes() }
 
 pub fn Survey.stage(self) -> Stage {
+  if @description is not none { return :checking }
   if @has_accepted_loop() { :drafting } else { :field }
 }
 
@@ -49,4 +63,26 @@ pub fn Survey.measured(self, legs: Legs, tolerance: Tolerance, by: Stamp) -> Sur
   if @stage() is not :field { fail @wrong_stage() }
   fieldwork = Fieldwork { traverse: judge(legs, tolerance), by }
   Survey { ..self, revision: @revision + 1, fieldwork }
+}
+
+// The drafter sees the differences at once, and may redraft until the description is checked.
+pub fn Survey.described(self, text: Wording, by: Stamp) -> Survey {
+  if @stage() is not (:drafting | :checking) { fail @wrong_stage() }
+  measured = (@fieldwork else panic("it has left the field")).traverse
+  courses = description.parse(text, @unit) catch e { fail unreadable(e) }
+  draft = Description {
+    text,
+    traverse: judge(courses, measured.closure.tolerance),
+    differences: differences(measured.legs, courses),
+    by,
+  }
+
+  Survey { ..self, revision: @revision + 1, description: draft }
+}
+
+fn unreadable(e: description.Unreadable) -> error.Error {
+  match e.course {
+    some(course) => error.new(422, "course {course}: {e.problem.advice}", code: "unreadable")
+    none => error.new(422, "the description: {e.problem.advice}", code: "unreadable")
+  }
 }

@@ -7,7 +7,7 @@ import ./access
 import ./leg { Legs, Unit }
 import ./records
 import ./state { database, State }
-import ./survey { Parcel, Survey }
+import ./survey { Parcel, Survey, Wording }
 
 pub fn add_routes(edit router: http.Router<Text>) {
   router.write("POST /surveys", open)
@@ -15,6 +15,7 @@ pub fn add_routes(edit router: http.Router<Text>) {
   // These have something for each of up to a thousand legs.
   router.with(http.Options { max_body: 2 << 20 }, group => {
     group.write("POST /surveys/:id/loop", measure)
+    group.write("POST /surveys/:id/description", describe)
   })
 }
 
@@ -53,5 +54,14 @@ fn measure(caller: SignedIn<Text>, request: Request, id: Str, new: NewLoop) -> R
     by = access.permit(state, tx, :measure)
     survey = survey_at(state, id, new.revision)
     save(edit state, id, survey.measured(new.legs, state.tolerance, by))
+  })
+}
+
+data NewDescription is Json { revision: Int, text: Wording }
+
+fn describe(caller: SignedIn<Text>, request: Request, id: Str, new: NewDescription) -> Response {
+  database.write(request, caller, (state, tx) => {
+    by = access.permit(state, tx, :describe)
+    save(edit state, id, survey_at(state, id, new.revision).described(new.text, by))
   })
 }

@@ -1,0 +1,53 @@
+import ./loops { leg_of, loop_of }
+
+const stairs = "N 10, E 20, N 30, E 40, S 40, W 60"
+
+fn against_stairs(courses: Str) -> List<(Kind, Int?, Int?)> {
+  differences(loop_of(stairs), loop_of(courses)).map(it => (it.kind, it.leg, it.course))
+}
+
+test "the same direction may be spelled either way" {
+  expect against_stairs("N 0-0-0 W 10, S 90-0-0 E 20, N 30.000, E 40, S 40, N 90-0-0 W 60")
+    .is_empty()
+}
+
+test "a second of arc or a thousandth of a unit is a difference" {
+  expect against_stairs("N 0-0-1 E 10, E 20.001, N 30, W 4, S 40, W 60")
+    == [(:bearing, 1, 1), (:distance, 2, 2), (:bearing_and_distance, 4, 4)]
+}
+
+test "a course that's left out or added doesn't spoil the ones after it" {
+  expect against_stairs("N 10, N 30, E 40, S 40, W 61")
+    == [(:omitted_leg, 2, none), (:distance, 6, 5)]
+  expect against_stairs("N 10, E 40, S 40, W 60")
+    == [(:omitted_leg, 2, none), (:omitted_leg, 3, none)]
+  expect against_stairs("N 10, E 20, E 20, N 30, E 40, S 40, W 60") == [(:extra_course, none, 3)]
+  expect against_stairs("N 10, E 20, N 30, E 40, S 40") == [(:omitted_leg, 6, none)]
+}
+
+// There are few of these, so that the two lists often have some in common.
+table Sample | text: Str {
+  a          | "N 1"
+  b          | "N 2"
+  c          | "E 1"
+  d          | "S 3"
+}
+
+test "applying the differences to the legs gives the courses" (xs: List<Sample>, ys: List<Sample>) {
+  (legs, courses) = (xs.map(x => leg_of(x.text)), ys.map(y => leg_of(y.text)))
+  found = differences(legs, courses)
+  var rebuilt = List<Leg>()
+  for at, leg in legs {
+    if not found.any(it => it.leg == at + 1) { rebuilt.push(leg) }
+  }
+
+  for at, difference in found {
+    expect difference.number == at + 1 and difference.measured != difference.written
+    expect difference.measured == difference.leg.map(number => legs[number - 1])
+    if difference.course is some(number) {
+      rebuilt.insert(number - 1, difference.written else panic("a course has its readings"))
+    }
+  }
+
+  expect rebuilt == courses
+}
