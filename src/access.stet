@@ -5,11 +5,12 @@ import ./person { Duty }
 import ./state { State }
 import ./survey { Stamp }
 
-pub type Action = open | measure | describe | set_tolerance
+pub type Action = open | measure | describe | check | set_tolerance
 
 table may(duty: Duty, action: Action) -> Bool {
   :field_crew | :open or :measure       => true
   :drafter    | :describe               => true
+  :checker    | :check                  => true
   :surveyor   | :open or :set_tolerance => true
   _           | _                       => false
 }

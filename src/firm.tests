@@ -2,6 +2,7 @@
 import json
 import server/scenarios { Reply, TestClient, anonymous, as_user }
 import ./loops { loop_of, written }
+import ./survey { Resolution }
 
 pub const admin_settings: List<Text> = ["ADMIN_NAME=admin", "ADMIN_PASSWORD=admin password"]
 
@@ -52,6 +53,15 @@ pub fn measure(client: TestClient, survey: Reply, legs: Str = rectangle) -> Repl
 
 pub fn describe(client: TestClient, survey: Reply, legs: Str = rectangle) -> Reply {
   step(client, "description", survey, json.object().put("text", written(loop_of(legs))))
+}
+
+pub fn approve(client: TestClient, survey: Reply, resolved: [Int] = []) -> Reply {
+  resolutions = resolved.map(difference => Resolution { difference, reason: "as in the 1952 deed" })
+  step(client, "check", survey, json.object().put("resolutions", resolutions))
+}
+
+pub fn Firm.measured(self, opening: Str = lot_7) -> Reply {
+  measure(@crew, @crew.post("/surveys", opening))
 }
 
 pub fn reload(client: TestClient, survey: Reply) -> Reply {

@@ -2,8 +2,8 @@
 import json
 import server/scenarios { anonymous }
 import ./firm {
-  admin_settings, crew_duties, describe, step, drafter_duties, hire, hire_firm, is_refused, log_in,
-  lot_7, measure, reload,
+  admin_settings, approve, crew_duties, describe, step, drafter_duties, hire, hire_firm, is_refused,
+  log_in, lot_7, measure, reload,
 }
 
 fn with_server(scene: fn()) { scenarios.run(main, settings: admin_settings, scene) }
@@ -140,5 +140,42 @@ test "a description is compared with the accepted loop, and can be redrafted" wi
     expect slipped.json_at("description.differences.0.measured.distance") == "50.000"
     expect slipped.json_at("description.differences.0.written.distance") == "5.000"
     expect describe(firm.drafter, slipped).int_at("description.differences.size") == 0
+  })
+}
+
+test "the checker has to resolve each difference, once" with scenarios {
+  with_server(() => {
+    firm = hire_firm()
+    drafted = describe(firm.drafter, firm.measured(), "N 100.01, E 50, S 100.01, W 50")
+    expect approve(firm.drafter, drafted, [1, 2]).status() == 403
+
+    wrong: List<List<Int>> = [[], [1], [1, 1], [0, 1], [1, 3], [1, 2, 2], [1, 2, 3]]
+    for resolved in wrong {
+      expect is_refused(approve(firm.checker, drafted, resolved), 409, "unresolved")
+    }
+
+    checked = approve(firm.checker, drafted, [2, 1])
+    expect checked.text_at("stage") == "sealing" and checked.text_at("check.by.name") == "chen"
+    expect is_refused(describe(firm.drafter, checked), 409, "wrong_stage")
+  })
+}
+
+test "no reason gets a description through that misses or crosses itself" with scenarios {
+  with_server(() => {
+    firm = hire_firm()
+    open = describe(firm.drafter, firm.measured(), "N 100, E 5, S 100, W 50")
+    expect is_refused(approve(firm.checker, open, [1]), 409, "bad_boundary")
+
+    doubled = describe(firm.drafter, open, "N 100, E 50, W 5, E 5, S 100, W 50")
+    expect is_refused(approve(firm.checker, doubled, [1, 2]), 409, "bad_boundary")
+  })
+}
+
+test "a check of one draft doesn't count for the next" with scenarios {
+  with_server(() => {
+    firm = hire_firm()
+    first = describe(firm.drafter, firm.measured(), "N 100.01, E 50, S 100, W 50")
+    _ = describe(firm.drafter, first, "N 100, E 50.01, S 100, W 50")
+    expect is_refused(approve(firm.checker, first, [1]), 409, "out_of_date")
   })
 }

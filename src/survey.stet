@@ -13,6 +13,8 @@ import ./traverse { Traverse, judge }
 // A parcel's number or name, on one line.
 pub type Parcel = Text where 1 <= it.size <= 200 and is_written(it) and not it.has_controls()
 
+pub type Reason = Text where 1 <= it.size <= 1_000 and is_written(it)
+
 fn is_written(text: Str) -> Bool { not unicode.trim(text).is_empty() }
 
 // Who did something, and when. The name is the one that they had then.
@@ -30,6 +32,11 @@ pub data Description is Json {
   by: Stamp,
 }
 
+// Why the description is right to differ from the measurements at that difference.
+pub data Resolution is Json { difference: Int, reason: Reason }
+
+pub data Check is Json { resolutions: List<Resolution>, by: Stamp }
+
 pub type Survey {
   pub readonly parcel: Parcel,
   pub readonly unit: Unit,
@@ -37,6 +44,7 @@ pub type Survey {
   pub readonly revision: Int = 1,
   pub readonly fieldwork: Fieldwork? = none,
   pub readonly description: Description? = none,
+  pub readonly check: Check? = none,
 }
 
 pub Survey is Json, store.Row
@@ -46,11 +54,12 @@ pub fn Survey.new(parcel: Parcel, unit: Unit, opened: Stamp) -> Survey {
 }
 
 // The work that a survey is waiting for.
-pub type Stage = field | drafting | checking
+pub type Stage = field | drafting | checking | sealing
 
 fn Survey.has_accepted_loop(self) -> Bool { @fieldwork is some(work) and work.traverse.passes() }
 
 pub fn Survey.stage(self) -> Stage {
+  if @check is not none { return :sealing }
   if @description is not none { return :checking }
   if @has_accepted_loop() { :drafting } else { :field }
 }
@@ -85,4 +94,33 @@ fn unreadable(e: description.Unreadable) -> error.Error {
     some(course) => error.new(422, "course {course}: {e.problem.advice}", code: "unreadable")
     none => error.new(422, "the description: {e.problem.advice}", code: "unreadable")
   }
+}
+
+// Whether there's one resolution for each difference, in order.
+fn Description.is_resolved_by(self, resolutions: [Resolution]) -> Bool {
+  resolutions.size == @differences.size
+    and every at in 0..resolutions.size { resolutions[at].difference == at + 1 }
+}
+
+// A survey is checked even if it has no differences, since a person has to read its monuments.
+pub fn Survey.checked(self, resolutions: [Resolution], by: Stamp) -> Survey {
+  if @stage() is not :checking { fail @wrong_stage() }
+  draft = @description else panic("it has been described")
+  if not draft.traverse.passes() {
+    fail error.conflict(
+      "the boundary as it's written misses or crosses itself",
+      code: "bad_boundary",
+    )
+  }
+
+  in_order = resolutions.sorted_by(resolution => resolution.difference)
+  if not draft.is_resolved_by(in_order) {
+    count = draft.differences.size
+    fail error.conflict(
+      "give one resolution for each difference ({count} in all)",
+      code: "unresolved",
+    )
+  }
+
+  Survey { ..self, revision: @revision + 1, check: Check { resolutions: in_order, by } }
 }

@@ -7,15 +7,16 @@ import ./access
 import ./leg { Legs, Unit }
 import ./records
 import ./state { database, State }
-import ./survey { Parcel, Survey, Wording }
+import ./survey { Parcel, Resolution, Survey, Wording }
 
 pub fn add_routes(edit router: http.Router<Text>) {
   router.write("POST /surveys", open)
 
   // These have something for each of up to a thousand legs.
-  router.with(http.Options { max_body: 2 << 20 }, group => {
+  router.with(http.Options { max_body: 4 << 20 }, group => {
     group.write("POST /surveys/:id/loop", measure)
     group.write("POST /surveys/:id/description", describe)
+    group.write("POST /surveys/:id/check", check)
   })
 }
 
@@ -63,5 +64,14 @@ fn describe(caller: SignedIn<Text>, request: Request, id: Str, new: NewDescripti
   database.write(request, caller, (state, tx) => {
     by = access.permit(state, tx, :describe)
     save(edit state, id, survey_at(state, id, new.revision).described(new.text, by))
+  })
+}
+
+data NewCheck is Json { revision: Int, resolutions: List<Resolution> = [] }
+
+fn check(caller: SignedIn<Text>, request: Request, id: Str, new: NewCheck) -> Response {
+  database.write(request, caller, (state, tx) => {
+    by = access.permit(state, tx, :check)
+    save(edit state, id, survey_at(state, id, new.revision).checked(new.resolutions, by))
   })
 }
