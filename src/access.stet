@@ -5,14 +5,14 @@ import ./person { Duty }
 import ./state { State }
 import ./survey { Stamp }
 
-pub type Action = open | measure | describe | check | set_tolerance
+pub type Action = open | measure | describe | check | send_back | set_tolerance
 
 table may(duty: Duty, action: Action) -> Bool {
-  :field_crew | :open or :measure       => true
-  :drafter    | :describe               => true
-  :checker    | :check                  => true
-  :surveyor   | :open or :set_tolerance => true
-  _           | _                       => false
+  :field_crew | :open or :measure                     => true
+  :drafter    | :describe                             => true
+  :checker    | :check or :send_back                  => true
+  :surveyor   | :open or :send_back or :set_tolerance => true
+  _           | _                                     => false
 }
 
 // Fails with 403 unless the person making this change may take the action. It reads their duties

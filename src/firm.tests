@@ -60,6 +60,10 @@ pub fn approve(client: TestClient, survey: Reply, resolved: [Int] = []) -> Reply
   step(client, "check", survey, json.object().put("resolutions", resolutions))
 }
 
+pub fn send_back(client: TestClient, survey: Reply, to: Str) -> Reply {
+  step(client, "send-back", survey, json.object().put("to", to).put("reason", "look at leg 2"))
+}
+
 pub fn Firm.measured(self, opening: Str = lot_7) -> Reply {
   measure(@crew, @crew.post("/surveys", opening))
 }

@@ -3,7 +3,7 @@ import json
 import server/scenarios { anonymous }
 import ./firm {
   admin_settings, approve, crew_duties, describe, step, drafter_duties, hire, hire_firm, is_refused,
-  log_in, lot_7, measure, reload,
+  log_in, lot_7, measure, reload, send_back,
 }
 
 fn with_server(scene: fn()) { scenarios.run(main, settings: admin_settings, scene) }
@@ -177,5 +177,29 @@ test "a check of one draft doesn't count for the next" with scenarios {
     first = describe(firm.drafter, firm.measured(), "N 100.01, E 50, S 100, W 50")
     _ = describe(firm.drafter, first, "N 100, E 50.01, S 100, W 50")
     expect is_refused(approve(firm.checker, first, [1]), 409, "out_of_date")
+  })
+}
+
+test "work that's sent back is done again, and stays in the history" with scenarios {
+  with_server(() => {
+    firm = hire_firm()
+    checked = approve(firm.checker, describe(firm.drafter, firm.measured()))
+    expect send_back(firm.crew, checked, "field").status() == 403
+
+    to_drafter = send_back(firm.surveyor, checked, "drafter")
+    expect to_drafter.text_at("stage") == "drafting"
+    expect to_drafter.text_at("sent_back.reason") == "look at leg 2"
+    expect is_refused(send_back(firm.checker, to_drafter, "drafter"), 409, "wrong_stage")
+
+    redrafted = describe(firm.drafter, to_drafter)
+    expect redrafted.text_at("stage") == "checking"
+
+    to_field = send_back(firm.checker, redrafted, "field")
+    expect to_field.text_at("stage") == "field"
+    expect measure(firm.crew, to_field, "N 100, E 60, S 100, W 60").text_at("stage") == "drafting"
+
+    history = "/surveys/{checked.text_at("id")}/revisions"
+    expect firm.drafter.get("{history}/4").body == checked.body
+    expect firm.drafter.get("{history}/9").status() == 404
   })
 }

@@ -7,7 +7,10 @@ import server/verbs { Verbs }
 import ./state { database }
 import ./survey { Stage, Survey }
 
-pub fn add_routes(edit router: http.Router<Text>) { router.read("GET /surveys/:id", show) }
+pub fn add_routes(edit router: http.Router<Text>) {
+  router.read("GET /surveys/:id", show)
+  router.read("GET /surveys/:id/revisions/:revision", show_revision)
+}
 
 // Everyone in the firm may see all of a survey.
 pub data SurveyView { id: Text, stage: Stage, survey: Flat<Survey> }
@@ -19,4 +22,8 @@ pub fn view(id: Str, survey: Survey) -> SurveyView {
 
 fn show(_: SignedIn<Text>, request: Request, id: Str) -> SurveyView {
   database.read(request, state => view(id, error.found(state.surveys.get(id))))
+}
+
+fn show_revision(_: SignedIn<Text>, request: Request, id: Str, revision: Int) -> SurveyView {
+  database.read(request, state => view(id, error.found(state.revisions.get((id, revision)))))
 }

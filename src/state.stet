@@ -11,23 +11,33 @@ pub type State {
   pub tolerance: Tolerance = 10_000,
   pub people: store.Table<Text, Person> = store.Table(),  // by member id
   pub surveys: store.Table<Text, Survey> = store.Table(),
+  // each survey as it has ever been
+  pub revisions: store.Table<(Text, Int), Survey> = store.Table(),
 }
 
 pub State is store.Tables
 
 pub const database = saved_state.Database<State>.new()
 
+pub fn State.save(edit self, id: Str, survey: Survey) {
+  @surveys.put(id, survey)
+  @revisions.insert((id, survey.revision), survey)
+}
+
 pub State is saved_state.Stored {
   keeps_members = true
 
   fn rules(before: State, after: State, edit tx: Tx) {
     // A new table won't compile until it's listed here.
-    State { tolerance: _, people, surveys } = after
+    State { tolerance: _, people, surveys, revisions } = after
 
     by_admin = people.all_changes(before.people, (_, _, _) => tx.role >= admin_role)
     tx.guard_rule("only the admin gives duties", by_admin)
 
     none_removed = surveys.all_changes(before.surveys, (_, _, survey) => survey is not none)
     tx.guard_rule("no survey is removed", none_removed)
+
+    history_is_fixed = revisions.all_old_rows(before.revisions, _ => false)
+    tx.guard_rule("a past revision never changes", history_is_fixed)
   }
 }

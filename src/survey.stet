@@ -37,6 +37,10 @@ pub data Resolution is Json { difference: Int, reason: Reason }
 
 pub data Check is Json { resolutions: List<Resolution>, by: Stamp }
 
+pub type Desk = field | drafter
+
+pub data SentBack is Json { to: Desk, reason: Reason, by: Stamp }
+
 pub type Survey {
   pub readonly parcel: Parcel,
   pub readonly unit: Unit,
@@ -45,6 +49,7 @@ pub type Survey {
   pub readonly fieldwork: Fieldwork? = none,
   pub readonly description: Description? = none,
   pub readonly check: Check? = none,
+  pub readonly sent_back: SentBack? = none,  // shown until the next check
 }
 
 pub Survey is Json, store.Row
@@ -122,5 +127,19 @@ pub fn Survey.checked(self, resolutions: [Resolution], by: Stamp) -> Survey {
     )
   }
 
-  Survey { ..self, revision: @revision + 1, check: Check { resolutions: in_order, by } }
+  check = Check { resolutions: in_order, by }
+  Survey { ..self, revision: @revision + 1, check, sent_back: none }
+}
+
+// All that was built on the doubted work has to be done again.
+pub fn Survey.returned(self, sent_back: SentBack) -> Survey {
+  if not can_return(@stage(), sent_back.to) { fail @wrong_stage() }
+  fieldwork = if sent_back.to is :field { none } else { @fieldwork }
+  Survey { ..self, revision: @revision + 1, fieldwork, description: none, check: none, sent_back }
+}
+
+table can_return(stage: Stage, to: Desk) -> Bool {
+  :checking or :sealing | _      => true
+  :drafting             | :field => true
+  _                     | _      => false
 }

@@ -7,10 +7,11 @@ import ./access
 import ./leg { Legs, Unit }
 import ./records
 import ./state { database, State }
-import ./survey { Parcel, Resolution, Survey, Wording }
+import ./survey { Desk, Parcel, Reason, Resolution, SentBack, Survey, Wording }
 
 pub fn add_routes(edit router: http.Router<Text>) {
   router.write("POST /surveys", open)
+  router.write("POST /surveys/:id/send-back", send_back)
 
   // These have something for each of up to a thousand legs.
   router.with(http.Options { max_body: 4 << 20 }, group => {
@@ -26,7 +27,7 @@ fn open(caller: SignedIn<Text>, request: Request, new: NewSurvey) -> Response {
   database.write(request, caller, (state, tx) => {
     survey = Survey(new.parcel, new.unit, access.permit(state, tx, :open))
     id = tx.new_id()
-    state.surveys.insert(id, survey)
+    state.save(id, survey)
     http.json_of(201, records.view(id, survey))
   })
 }
@@ -43,7 +44,7 @@ fn survey_at(state: State, id: Str, revision: Int) -> Survey {
 }
 
 fn save(edit state: State, id: Str, survey: Survey) -> Response {
-  state.surveys.put(id, survey)
+  state.save(id, survey)
   http.json_of(200, records.view(id, survey))
 }
 
@@ -73,5 +74,19 @@ fn check(caller: SignedIn<Text>, request: Request, id: Str, new: NewCheck) -> Re
   database.write(request, caller, (state, tx) => {
     by = access.permit(state, tx, :check)
     save(edit state, id, survey_at(state, id, new.revision).checked(new.resolutions, by))
+  })
+}
+
+data Objection is Json { revision: Int, to: Desk, reason: Reason }
+
+fn send_back(caller: SignedIn<Text>, request: Request, id: Str, objection: Objection) -> Response {
+  database.write(request, caller, (state, tx) => {
+    by = access.permit(state, tx, :send_back)
+    survey = survey_at(state, id, objection.revision)
+    save(edit state, id, survey.returned(SentBack {
+      to: objection.to,
+      reason: objection.reason,
+      by,
+    }))
   })
 }
