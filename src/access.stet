@@ -3,16 +3,16 @@ import error
 import server/saved_state { Tx }
 import ./person { Duty }
 import ./state { State }
-import ./survey { Stamp }
+import ./survey { Seal, Stamp }
 
-pub type Action = open | measure | describe | check | send_back | set_tolerance
+pub type Action = open | measure | describe | check | send_back | seal | set_tolerance
 
 table may(duty: Duty, action: Action) -> Bool {
-  :field_crew | :open or :measure                     => true
-  :drafter    | :describe                             => true
-  :checker    | :check or :send_back                  => true
-  :surveyor   | :open or :send_back or :set_tolerance => true
-  _           | _                                     => false
+  :field_crew | :open or :measure    => true
+  :drafter    | :describe            => true
+  :checker    | :check or :send_back => true
+  :surveyor   | :open or :send_back or :seal or :set_tolerance => true
+  _           | _                    => false
 }
 
 // Fails with 403 unless the person making this change may take the action. It reads their duties
@@ -27,4 +27,11 @@ pub fn permit(state: State, tx: Tx, action: Action) -> Stamp {
 
   member = tx.members.get(tx.user_id) else panic("a signed-in caller is a member")
   Stamp { person: tx.user_id, name: member.name, at: tx.now }
+}
+
+// The seal of the surveyor who is making this change, with the license that they hold now.
+pub fn own_seal(state: State, tx: Tx) -> Seal {
+  by = permit(state, tx, :seal)
+  license = state.people.get(tx.user_id)?.license else panic("a surveyor has a license")
+  Seal { license, by }
 }

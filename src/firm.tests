@@ -64,6 +64,14 @@ pub fn send_back(client: TestClient, survey: Reply, to: Str) -> Reply {
   step(client, "send-back", survey, json.object().put("to", to).put("reason", "look at leg 2"))
 }
 
+pub fn seal(client: TestClient, survey: Reply) -> Reply {
+  step(client, "seal", survey, json.object())
+}
+
+pub fn Firm.checked(self, opening: Str = lot_7) -> Reply {
+  approve(@checker, describe(@drafter, @measured(opening)))
+}
+
 pub fn Firm.measured(self, opening: Str = lot_7) -> Reply {
   measure(@crew, @crew.post("/surveys", opening))
 }

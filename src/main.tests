@@ -1,9 +1,10 @@
 // These tests run the real server on a simulated network, disk and clock.
 import json
-import server/scenarios { anonymous }
+import tasks
+import server/scenarios { anonymous, power_loss, start }
 import ./firm {
   admin_settings, approve, crew_duties, describe, step, drafter_duties, hire, hire_firm, is_refused,
-  log_in, lot_7, measure, reload, send_back,
+  log_in, lot_7, measure, reload, seal, send_back,
 }
 
 fn with_server(scene: fn()) { scenarios.run(main, settings: admin_settings, scene) }
@@ -201,5 +202,84 @@ test "work that's sent back is done again, and stays in the history" with scenar
     history = "/surveys/{checked.text_at("id")}/revisions"
     expect firm.drafter.get("{history}/4").body == checked.body
     expect firm.drafter.get("{history}/9").status() == 404
+  })
+}
+
+test "only the surveyor seals, and only a checked survey" with scenarios {
+  with_server(() => {
+    firm = hire_firm()
+    drafted = describe(firm.drafter, firm.measured())
+    expect is_refused(seal(firm.surveyor, drafted), 409, "wrong_stage")
+
+    checked = approve(firm.checker, drafted)
+    for other in [firm.crew, firm.drafter, firm.checker, log_in("admin")] {
+      expect is_refused(seal(other, checked), 403, "not_your_duty")
+    }
+
+    sealed = seal(firm.surveyor, checked)
+    expect sealed.text_at("stage") == "sealed"
+    expect sealed.text_at("seal.by.name") == "sam" and sealed.text_at("seal.license") == "LS 4711"
+  })
+}
+
+test "the surveyor can't seal a revision that they haven't seen" with scenarios {
+  with_server(() => {
+    firm = hire_firm()
+    seen = firm.checked()
+    redrafted = describe(
+      firm.drafter,
+      send_back(firm.checker, seen, "drafter"),
+      "N 100.01, E 50, S 100, W 50",
+    )
+    expect approve(firm.checker, redrafted, [1]).text_at("stage") == "sealing"
+    expect is_refused(seal(firm.surveyor, seen), 409, "out_of_date")
+  })
+}
+
+test "nothing changes a sealed survey" with scenarios {
+  with_server(() => {
+    firm = hire_firm()
+    sealed = seal(firm.surveyor, firm.checked())
+    attempts = [
+      measure(firm.crew, sealed),
+      describe(firm.drafter, sealed),
+      approve(firm.checker, sealed),
+      send_back(firm.surveyor, sealed, "field"),
+      send_back(firm.surveyor, sealed, "drafter"),
+      seal(firm.surveyor, sealed),
+    ]
+
+    expect attempts.all(reply => is_refused(reply, 409, "wrong_stage"))
+    expect firm.surveyor.put("/tolerance", `{"tolerance":20000}`).status() == 200
+    expect log_in("admin").delete("/people/{sealed.text_at("seal.by.person")}").status() == 204
+    power_loss()
+    start([])
+    expect reload(firm.crew, sealed).body == sealed.body
+  })
+}
+
+test "when a seal races with a send-back, just one of them happens" with scenarios {
+  with_server(() => {
+    firm = hire_firm()
+    checked = firm.checked()
+    replies = simulate(only: [], () => tasks.map_index(2, i => {
+      if i == 0 { seal(firm.surveyor, checked) } else { send_back(firm.checker, checked, "field") }
+    }))
+
+    expect replies.map(reply => reply.status()).sorted() == [200, 409]
+    expect replies.any(reply => reply.body == reload(firm.crew, checked).body)
+  })
+}
+
+test "whatever fails, an acknowledged seal is kept and a retry seals once" with scenarios {
+  with_server(() => {
+    firm = hire_firm()
+    checked = firm.checked()
+    surveyor = firm.surveyor.with_header("idempotency-key", "k")
+    reply = simulate(() => seal(surveyor, checked))
+    if reply.end is :status(200) { expect reload(firm.crew, checked).body == reply.body }
+
+    expect seal(surveyor, checked).text_at("stage") == "sealed"
+    expect reload(firm.crew, checked).int_at("revision") == 5
   })
 }

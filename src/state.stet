@@ -37,6 +37,34 @@ pub State is saved_state.Stored {
     none_removed = surveys.all_changes(before.surveys, (_, _, survey) => survey is not none)
     tx.guard_rule("no survey is removed", none_removed)
 
+    seals_are_final = surveys.all_old_rows(before.surveys, survey => survey.seal is none)
+    tx.guard_rule("a sealed survey never changes", seals_are_final)
+
+    by_surveyor = surveys.all_changes(before.surveys, (_, _, survey) => {
+      seal = survey?.seal else return true
+      seal.by.person == tx.user_id and before.people.get(tx.user_id)?.license == seal.license
+    })
+
+    tx.guard_rule("a surveyor seals in their own name, under their own license", by_surveyor)
+
+    seals_what_was_checked = surveys.all_changes(before.surveys, (_, was, now) => {
+      survey = now else return true
+      survey.seal is none or (was is some(checked) and survey.is_sealed_copy_of(checked))
+    })
+
+    tx.guard_rule("what's sealed is just what was checked", seals_what_was_checked)
+
+    by_checker = surveys.all_new_values(
+      before.surveys,
+      survey => survey.check,
+      check => {
+        check is none
+          or (before.people.get(tx.user_id) is some(person) and person.duties.has(:checker))
+      },
+    )
+
+    tx.guard_rule("only a checker resolves differences", by_checker)
+
     history_is_fixed = revisions.all_old_rows(before.revisions, _ => false)
     tx.guard_rule("a past revision never changes", history_is_fixed)
   }

@@ -8,6 +8,7 @@ import ./closure { Tolerance }
 import ./comparison { Difference, differences }
 import ./description
 import ./leg { Legs, Unit }
+import ./person { License }
 import ./traverse { Traverse, judge }
 
 // A parcel's number or name, on one line.
@@ -41,6 +42,8 @@ pub type Desk = field | drafter
 
 pub data SentBack is Json { to: Desk, reason: Reason, by: Stamp }
 
+pub data Seal is Json { license: License, by: Stamp }
+
 pub type Survey {
   pub readonly parcel: Parcel,
   pub readonly unit: Unit,
@@ -49,6 +52,7 @@ pub type Survey {
   pub readonly fieldwork: Fieldwork? = none,
   pub readonly description: Description? = none,
   pub readonly check: Check? = none,
+  pub readonly seal: Seal? = none,
   pub readonly sent_back: SentBack? = none,  // shown until the next check
 }
 
@@ -58,12 +62,13 @@ pub fn Survey.new(parcel: Parcel, unit: Unit, opened: Stamp) -> Survey {
   Survey { parcel, unit, opened }
 }
 
-// The work that a survey is waiting for.
-pub type Stage = field | drafting | checking | sealing
+// The work that a survey is waiting for, if any.
+pub type Stage = field | drafting | checking | sealing | sealed
 
 fn Survey.has_accepted_loop(self) -> Bool { @fieldwork is some(work) and work.traverse.passes() }
 
 pub fn Survey.stage(self) -> Stage {
+  if @seal is not none { return :sealed }
   if @check is not none { return :sealing }
   if @description is not none { return :checking }
   if @has_accepted_loop() { :drafting } else { :field }
@@ -142,4 +147,16 @@ table can_return(stage: Stage, to: Desk) -> Bool {
   :checking or :sealing | _      => true
   :drafting             | :field => true
   _                     | _      => false
+}
+
+pub fn Survey.sealed(self, seal: Seal) -> Survey {
+  if @stage() is not :sealing { fail @wrong_stage() }
+  Survey { ..self, revision: @revision + 1, seal }
+}
+
+// Whether this is `checked` with a seal on it, and with nothing else changed.
+pub fn Survey.is_sealed_copy_of(self, checked: Survey) -> Bool {
+  checked.stage() is :sealing
+    and @seal is not none
+    and self == Survey { ..checked, revision: @revision, seal: @seal }
 }

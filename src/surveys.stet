@@ -12,6 +12,7 @@ import ./survey { Desk, Parcel, Reason, Resolution, SentBack, Survey, Wording }
 pub fn add_routes(edit router: http.Router<Text>) {
   router.write("POST /surveys", open)
   router.write("POST /surveys/:id/send-back", send_back)
+  router.write("POST /surveys/:id/seal", seal)
 
   // These have something for each of up to a thousand legs.
   router.with(http.Options { max_body: 4 << 20 }, group => {
@@ -88,5 +89,14 @@ fn send_back(caller: SignedIn<Text>, request: Request, id: Str, objection: Objec
       reason: objection.reason,
       by,
     }))
+  })
+}
+
+data Signing is Json { revision: Int }
+
+fn seal(caller: SignedIn<Text>, request: Request, id: Str, signing: Signing) -> Response {
+  database.write(request, caller, (state, tx) => {
+    own_seal = access.own_seal(state, tx)
+    save(edit state, id, survey_at(state, id, signing.revision).sealed(own_seal))
   })
 }

@@ -1,0 +1,69 @@
+// These tests break each rule in `State.rules` on purpose. The routes never do, so nothing else
+// would notice if a rule were weakened or removed.
+import ./loops { loop_of, written }
+import ./survey { Seal, Stamp }
+
+fn stamp(person: Str) -> Stamp { Stamp { person, name: person, at: Moment.epoch() } }
+
+fn seal_of(person: Str) -> Seal { Seal { license: "LS 1", by: stamp(person) } }
+
+fn drafted(parcel: Str) -> Survey {
+  legs = loop_of("N 100, E 50, S 100, W 50")
+  Survey(parcel, :feet, stamp("cruz"))
+    .measured(legs, 10_000, stamp("cruz"))
+    .described(written(legs), stamp("dana"))
+}
+
+fn checked(parcel: Str) -> Survey { drafted(parcel).checked([], stamp("chen")) }
+
+// Returns the name of the rule that `user_id` would break by this edit.
+fn broken_by(user_id: Str, make_edit: fn(edit State)) -> Text? {
+  var before = State {}
+  before.people.put("chen", Person { duties: [:checker] })
+  before.people.put("sam", Person { duties: [:surveyor], license: "LS 1" })
+  before.save("drafted", drafted("Lot 1"))
+  before.save("checked", checked("Lot 2"))
+  before.save("sealed", checked("Lot 3").sealed(seal_of("sam")))
+
+  var after = copy before, tx = saved_state.fake_tx(user_id, Moment.epoch())
+  make_edit(edit after)
+  saved_state.run_rules(before, after, edit tx)
+  tx.broken_rule.map(rule => "{rule.text()}")
+}
+
+test "nobody gives themselves a duty" {
+  expect broken_by("dana", state => state.people.put("dana", Person { duties: [:checker] }))
+    == "only the admin gives duties"
+}
+
+test "records aren't lost or rewritten" {
+  expect broken_by("sam", state => state.surveys.remove("drafted")) == "no survey is removed"
+  expect broken_by("sam", state => state.surveys.put("sealed", drafted("Lot 3")))
+    == "a sealed survey never changes"
+  expect broken_by("sam", state => state.revisions.remove(("sealed", 5)))
+    == "a past revision never changes"
+}
+
+test "a seal is the surveyor's own" {
+  rule = "a surveyor seals in their own name, under their own license"
+  ready = checked("Lot 2")
+  expect broken_by("sam", state => state.save("checked", ready.sealed(seal_of("sam")))) is none
+  expect broken_by("chen", state => state.save("checked", ready.sealed(seal_of("chen")))) == rule
+  expect broken_by("sam", state => state.save("checked", ready.sealed(seal_of("chen")))) == rule
+
+  borrowed = Seal { license: "LS 2", by: stamp("sam") }
+  expect broken_by("sam", state => state.save("checked", ready.sealed(borrowed))) == rule
+}
+
+test "a seal can't skip the check, or cover a swap" {
+  rule = "what's sealed is just what was checked"
+  sealed = checked("Lot 1").sealed(seal_of("sam"))
+  id = each("drafted", "checked", "new")
+  expect broken_by("sam", state => state.save(id, sealed)) == rule
+}
+
+test "only a checker checks" {
+  expect broken_by("chen", state => state.save("drafted", checked("Lot 1"))) is none
+  expect broken_by("sam", state => state.save("drafted", checked("Lot 1")))
+    == "only a checker resolves differences"
+}
