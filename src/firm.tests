@@ -83,3 +83,11 @@ pub fn reload(client: TestClient, survey: Reply) -> Reply {
 pub fn is_refused(reply: Reply, status: Int, code: Str) -> Bool {
   reply.status() == status and reply.text_at("error") == code
 }
+
+pub fn replacing(survey: Reply, parcel: Str = "Lot 7") -> Text {
+  json.object()
+    .put("parcel", parcel)
+    .put("unit", "feet")
+    .put("replaces", survey.text_at("id"))
+    .finish()
+}

@@ -4,7 +4,7 @@ import tasks
 import server/scenarios { anonymous, power_loss, start }
 import ./firm {
   admin_settings, approve, crew_duties, describe, step, drafter_duties, hire, hire_firm, is_refused,
-  log_in, lot_7, measure, reload, seal, send_back,
+  log_in, lot_7, measure, reload, replacing, seal, send_back,
 }
 
 fn with_server(scene: fn()) { scenarios.run(main, settings: admin_settings, scene) }
@@ -281,5 +281,49 @@ test "whatever fails, an acknowledged seal is kept and a retry seals once" with 
 
     expect seal(surveyor, checked).text_at("stage") == "sealed"
     expect reload(firm.crew, checked).int_at("revision") == 5
+  })
+}
+
+test "a sealed survey is replaced only by a new one that cites it" with scenarios {
+  with_server(() => {
+    firm = hire_firm()
+    checked = firm.checked()
+    expect is_refused(firm.crew.post("/surveys", replacing(checked)), 409, "bad_citation")
+
+    first = seal(firm.surveyor, checked)
+    for name in ["Lot 7", " LOT  7", "lot\u{a0}7"] {
+      uncited = json.object().put("parcel", name).put("unit", "meters").finish()
+      expect is_refused(firm.crew.post("/surveys", uncited), 409, "must_cite")
+    }
+
+    expect is_refused(firm.crew.post("/surveys", replacing(first, "Lot 8")), 409, "bad_citation")
+
+    // The first stays in force until the second is sealed, and is otherwise just as it was.
+    pending = firm.checked(replacing(first))
+    expect reload(firm.crew, first).body == first.body
+    second = seal(firm.surveyor, pending)
+    expect second.text_at("replaces") == first.text_at("id")
+    link = "\"replaced_by\":{second.json_at("id")},"
+    expect reload(firm.crew, first).body.cut_text(link) is (head, some(tail))
+      and "{head}{tail}" == first.body
+
+    expect is_refused(firm.crew.post("/surveys", replacing(first)), 409, "bad_citation")
+    expect seal(firm.surveyor, firm.checked(replacing(second))).status() == 200
+  })
+}
+
+test "of two surveys that are sealed at once for the same place, one is refused" with scenarios {
+  with_server(() => {
+    firm = hire_firm()
+    opening: Text = if each(true, false) {
+      lot_7
+    } else {
+      replacing(seal(firm.surveyor, firm.checked()))
+    }
+
+    rivals = [firm.checked(opening), firm.checked(opening)]
+    statuses =
+      simulate(only: [], () => tasks.map_index(2, i => seal(firm.surveyor, rivals[i]).status()))
+    expect statuses.sorted() == [200, 409]
   })
 }

@@ -3,14 +3,24 @@ import server/saved_state { Tx }
 import server/store
 import ./closure { Tolerance }
 import ./person { Person }
-import ./survey { Survey }
+import ./survey { Survey, parcel_key }
 
 pub const admin_role = 1
+
+pub data SurveyIndexes { replaced: store.Index<Text> }
+
+pub SurveyIndexes is store.Indexes<Text, Survey> {
+  fn add_keys(edit self, _id: Text, survey: Survey) {
+    // Several surveys may cite the same one, but only one of them can be sealed.
+    if survey.seal is not none and survey.replaces is some(cited) { @replaced.add_unique(cited) }
+  }
+}
 
 pub type State {
   pub tolerance: Tolerance = 10_000,
   pub people: store.Table<Text, Person> = store.Table(),  // by member id
-  pub surveys: store.Table<Text, Survey> = store.Table(),
+  pub surveys: store.Table<Text, Survey, store.InMemory, SurveyIndexes> = store.Table(),
+  pub in_force: store.Table<Text, Text> = store.Table(),  // the last sealed survey, by parcel key
   // each survey as it has ever been
   pub revisions: store.Table<(Text, Int), Survey> = store.Table(),
 }
@@ -22,6 +32,16 @@ pub const database = saved_state.Database<State>.new()
 pub fn State.save(edit self, id: Str, survey: Survey) {
   @surveys.put(id, survey)
   @revisions.insert((id, survey.revision), survey)
+  if survey.seal is not none { @in_force.put(parcel_key(survey.parcel), id) }
+}
+
+// Whether the survey cites the one that's in force for its parcel, or neither exists.
+pub fn State.has_right_citation(self, survey: Survey) -> Bool {
+  @in_force.get(parcel_key(survey.parcel)) == survey.replaces
+}
+
+pub fn State.replacement_of(self, id: Str) -> Text? {
+  @surveys.find(it => it.replaced, id).map(found => found.0)
 }
 
 pub State is saved_state.Stored {
@@ -29,7 +49,7 @@ pub State is saved_state.Stored {
 
   fn rules(before: State, after: State, edit tx: Tx) {
     // A new table won't compile until it's listed here.
-    State { tolerance: _, people, surveys, revisions } = after
+    State { tolerance: _, people, surveys, in_force, revisions } = after
 
     by_admin = people.all_changes(before.people, (_, _, _) => tx.role >= admin_role)
     tx.guard_rule("only the admin gives duties", by_admin)
@@ -64,6 +84,25 @@ pub State is saved_state.Stored {
     )
 
     tx.guard_rule("only a checker resolves differences", by_checker)
+
+    cites_the_last = surveys.all_changes(before.surveys, (id, _, now) => {
+      survey = now else return true
+      survey.seal is none
+        or (before.has_right_citation(survey) and in_force.get(parcel_key(survey.parcel)) == id)
+    })
+
+    tx.guard_rule(
+      "a newly sealed survey cites the one in force, and takes its place",
+      cites_the_last,
+    )
+
+    only_replaced = in_force.all_changes(before.in_force, (parcel, was, now) => {
+      id = now else return false
+      survey = surveys.get(id) else return false
+      survey.seal is not none and survey.replaces == was and parcel_key(survey.parcel) == parcel
+    })
+
+    tx.guard_rule("a survey stays in force until a sealed one cites it", only_replaced)
 
     history_is_fixed = revisions.all_old_rows(before.revisions, _ => false)
     tx.guard_rule("a past revision never changes", history_is_fixed)

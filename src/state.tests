@@ -7,14 +7,16 @@ fn stamp(person: Str) -> Stamp { Stamp { person, name: person, at: Moment.epoch(
 
 fn seal_of(person: Str) -> Seal { Seal { license: "LS 1", by: stamp(person) } }
 
-fn drafted(parcel: Str) -> Survey {
+fn drafted(parcel: Str, replaces: Text? = none) -> Survey {
   legs = loop_of("N 100, E 50, S 100, W 50")
-  Survey(parcel, :feet, stamp("cruz"))
+  Survey(parcel, :feet, replaces, stamp("cruz"))
     .measured(legs, 10_000, stamp("cruz"))
     .described(written(legs), stamp("dana"))
 }
 
-fn checked(parcel: Str) -> Survey { drafted(parcel).checked([], stamp("chen")) }
+fn checked(parcel: Str, replaces: Text? = none) -> Survey {
+  drafted(parcel, replaces).checked([], stamp("chen"))
+}
 
 // Returns the name of the rule that `user_id` would break by this edit.
 fn broken_by(user_id: Str, make_edit: fn(edit State)) -> Text? {
@@ -23,6 +25,8 @@ fn broken_by(user_id: Str, make_edit: fn(edit State)) -> Text? {
   before.people.put("sam", Person { duties: [:surveyor], license: "LS 1" })
   before.save("drafted", drafted("Lot 1"))
   before.save("checked", checked("Lot 2"))
+  before.save("uncited", checked("Lot 3"))
+  before.save("citing", checked("Lot 3", "sealed"))
   before.save("sealed", checked("Lot 3").sealed(seal_of("sam")))
 
   var after = copy before, tx = saved_state.fake_tx(user_id, Moment.epoch())
@@ -66,4 +70,19 @@ test "only a checker checks" {
   expect broken_by("chen", state => state.save("drafted", checked("Lot 1"))) is none
   expect broken_by("sam", state => state.save("drafted", checked("Lot 1")))
     == "only a checker resolves differences"
+}
+
+test "a survey in force gives way only to a sealed one that cites it" {
+  (citing, uncited) = (checked("Lot 3", "sealed"), checked("Lot 3"))
+  expect broken_by("sam", state => state.save("citing", citing.sealed(seal_of("sam")))) is none
+
+  cites = "a newly sealed survey cites the one in force, and takes its place"
+  expect broken_by("sam", state => state.save("uncited", uncited.sealed(seal_of("sam")))) == cites
+  expect broken_by("sam", state => state.surveys.put("citing", citing.sealed(seal_of("sam"))))
+    == cites
+
+  stays = "a survey stays in force until a sealed one cites it"
+  expect broken_by("sam", state => state.in_force.remove("lot 3")) == stays
+  expect broken_by("sam", state => state.in_force.put("lot 3", "citing")) == stays
+  expect broken_by("sam", state => state.in_force.put("lot 1", "sealed")) == stays
 }

@@ -12,7 +12,18 @@ import ./person { License }
 import ./traverse { Traverse, judge }
 
 // A parcel's number or name, on one line.
-pub type Parcel = Text where 1 <= it.size <= 200 and is_written(it) and not it.has_controls()
+pub type Parcel = Text
+  where 1 <= it.size <= 200 and is_written(it) and it.chars.all(c => not c.is_unsafe_to_print())
+
+// Two names are of the same parcel if they differ only in case and spacing.
+pub fn parcel_key(name: Str) -> Text {
+  var spaced = ""
+  for c in unicode.name_key(name).chars {
+    spaced.push_char(if c.is_space() { ' ' } else { c })
+  }
+
+  spaced.words().list().join(" ")
+}
 
 pub type Reason = Text where 1 <= it.size <= 1_000 and is_written(it)
 
@@ -47,6 +58,7 @@ pub data Seal is Json { license: License, by: Stamp }
 pub type Survey {
   pub readonly parcel: Parcel,
   pub readonly unit: Unit,
+  pub readonly replaces: Text?,  // the id of the sealed survey that this one cites
   pub readonly opened: Stamp,
   pub readonly revision: Int = 1,
   pub readonly fieldwork: Fieldwork? = none,
@@ -58,8 +70,8 @@ pub type Survey {
 
 pub Survey is Json, store.Row
 
-pub fn Survey.new(parcel: Parcel, unit: Unit, opened: Stamp) -> Survey {
-  Survey { parcel, unit, opened }
+pub fn Survey.new(parcel: Parcel, unit: Unit, replaces: Text?, opened: Stamp) -> Survey {
+  Survey { parcel, unit, replaces, opened }
 }
 
 // The work that a survey is waiting for, if any.

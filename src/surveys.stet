@@ -22,15 +22,32 @@ pub fn add_routes(edit router: http.Router<Text>) {
   })
 }
 
-data NewSurvey is Json { parcel: Parcel, unit: Unit }
+data NewSurvey is Json { parcel: Parcel, unit: Unit, replaces: Text? }
 
 fn open(caller: SignedIn<Text>, request: Request, new: NewSurvey) -> Response {
   database.write(request, caller, (state, tx) => {
-    survey = Survey(new.parcel, new.unit, access.permit(state, tx, :open))
+    survey = Survey(new.parcel, new.unit, new.replaces, access.permit(state, tx, :open))
+    check_citation(state, survey)
     id = tx.new_id()
     state.save(id, survey)
-    http.json_of(201, records.view(id, survey))
+    http.json_of(201, records.view(state, id, survey))
   })
+}
+
+// This is tested again at the seal, since another survey of the parcel may be sealed in between.
+fn check_citation(state: State, survey: Survey) {
+  if state.has_right_citation(survey) { return }
+  if survey.replaces is none {
+    fail error.conflict(
+      "the parcel has a sealed survey, which a new one has to cite",
+      code: "must_cite",
+    )
+  }
+
+  fail error.conflict(
+    "what it cites isn't the sealed survey in force for that parcel",
+    code: "bad_citation",
+  )
 }
 
 // Each step names the revision that its sender was looking at, so that nobody overwrites, approves
@@ -46,7 +63,7 @@ fn survey_at(state: State, id: Str, revision: Int) -> Survey {
 
 fn save(edit state: State, id: Str, survey: Survey) -> Response {
   state.save(id, survey)
-  http.json_of(200, records.view(id, survey))
+  http.json_of(200, records.view(state, id, survey))
 }
 
 data NewLoop is Json { revision: Int, legs: Legs }
@@ -97,6 +114,8 @@ data Signing is Json { revision: Int }
 fn seal(caller: SignedIn<Text>, request: Request, id: Str, signing: Signing) -> Response {
   database.write(request, caller, (state, tx) => {
     own_seal = access.own_seal(state, tx)
-    save(edit state, id, survey_at(state, id, signing.revision).sealed(own_seal))
+    sealed = survey_at(state, id, signing.revision).sealed(own_seal)
+    check_citation(state, sealed)
+    save(edit state, id, sealed)
   })
 }
