@@ -5,13 +5,13 @@ import ./person { Duty }
 import ./state { State }
 import ./survey { Seal, Stamp }
 
-pub type Action = open | measure | describe | check | send_back | seal | set_tolerance
+pub type Action = open | measure | describe | check | send_back | seal | withdraw | set_tolerance
 
 table may(duty: Duty, action: Action) -> Bool {
   :field_crew | :open or :measure    => true
   :drafter    | :describe            => true
   :checker    | :check or :send_back => true
-  :surveyor   | :open or :send_back or :seal or :set_tolerance => true
+  :surveyor   | :open or :send_back or :seal or :withdraw or :set_tolerance => true
   _           | _                    => false
 }
 

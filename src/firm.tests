@@ -68,6 +68,10 @@ pub fn seal(client: TestClient, survey: Reply) -> Reply {
   step(client, "seal", survey, json.object())
 }
 
+pub fn withdraw(client: TestClient, survey: Reply) -> Reply {
+  step(client, "withdraw", survey, json.object().put("reason", "the client canceled"))
+}
+
 pub fn Firm.checked(self, opening: Str = lot_7) -> Reply {
   approve(@checker, describe(@drafter, @measured(opening)))
 }

@@ -4,7 +4,7 @@ import tasks
 import server/scenarios { anonymous, power_loss, start }
 import ./firm {
   admin_settings, approve, crew_duties, describe, step, drafter_duties, hire, hire_firm, is_refused,
-  log_in, lot_7, measure, reload, replacing, seal, send_back,
+  log_in, lot_7, measure, reload, withdraw, replacing, seal, send_back,
 }
 
 fn with_server(scene: fn()) { scenarios.run(main, settings: admin_settings, scene) }
@@ -247,6 +247,7 @@ test "nothing changes a sealed survey" with scenarios {
       send_back(firm.surveyor, sealed, "field"),
       send_back(firm.surveyor, sealed, "drafter"),
       seal(firm.surveyor, sealed),
+      withdraw(firm.surveyor, sealed),
     ]
 
     expect attempts.all(reply => is_refused(reply, 409, "wrong_stage"))
@@ -325,5 +326,19 @@ test "of two surveys that are sealed at once for the same place, one is refused"
     statuses =
       simulate(only: [], () => tasks.map_index(2, i => seal(firm.surveyor, rivals[i]).status()))
     expect statuses.sorted() == [200, 409]
+  })
+}
+
+test "a withdrawn survey goes no further, and doesn't hold up its parcel" with scenarios {
+  with_server(() => {
+    firm = hire_firm()
+    checked = firm.checked()
+    expect withdraw(firm.checker, checked).status() == 403
+
+    withdrawn = withdraw(firm.surveyor, checked)
+    expect withdrawn.text_at("stage") == "withdrawn"
+    expect is_refused(seal(firm.surveyor, withdrawn), 409, "wrong_stage")
+    expect is_refused(send_back(firm.checker, withdrawn, "field"), 409, "wrong_stage")
+    expect seal(firm.surveyor, firm.checked()).status() == 200
   })
 }

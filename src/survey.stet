@@ -55,6 +55,8 @@ pub data SentBack is Json { to: Desk, reason: Reason, by: Stamp }
 
 pub data Seal is Json { license: License, by: Stamp }
 
+pub data Withdrawal is Json { reason: Reason, by: Stamp }
+
 pub type Survey {
   pub readonly parcel: Parcel,
   pub readonly unit: Unit,
@@ -65,6 +67,7 @@ pub type Survey {
   pub readonly description: Description? = none,
   pub readonly check: Check? = none,
   pub readonly seal: Seal? = none,
+  pub readonly withdrawal: Withdrawal? = none,
   pub readonly sent_back: SentBack? = none,  // shown until the next check
 }
 
@@ -75,12 +78,13 @@ pub fn Survey.new(parcel: Parcel, unit: Unit, replaces: Text?, opened: Stamp) ->
 }
 
 // The work that a survey is waiting for, if any.
-pub type Stage = field | drafting | checking | sealing | sealed
+pub type Stage = field | drafting | checking | sealing | sealed | withdrawn
 
 fn Survey.has_accepted_loop(self) -> Bool { @fieldwork is some(work) and work.traverse.passes() }
 
 pub fn Survey.stage(self) -> Stage {
   if @seal is not none { return :sealed }
+  if @withdrawal is not none { return :withdrawn }
   if @check is not none { return :sealing }
   if @description is not none { return :checking }
   if @has_accepted_loop() { :drafting } else { :field }
@@ -171,4 +175,10 @@ pub fn Survey.is_sealed_copy_of(self, checked: Survey) -> Bool {
   checked.stage() is :sealing
     and @seal is not none
     and self == Survey { ..checked, revision: @revision, seal: @seal }
+}
+
+// Ends a survey that won't be sealed, as when a rival was sealed first.
+pub fn Survey.withdrawn(self, withdrawal: Withdrawal) -> Survey {
+  if @stage() is :sealed | :withdrawn { fail @wrong_stage() }
+  Survey { ..self, revision: @revision + 1, withdrawal }
 }

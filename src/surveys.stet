@@ -7,12 +7,13 @@ import ./access
 import ./leg { Legs, Unit }
 import ./records
 import ./state { database, State }
-import ./survey { Desk, Parcel, Reason, Resolution, SentBack, Survey, Wording }
+import ./survey { Desk, Parcel, Reason, Resolution, SentBack, Survey, Withdrawal, Wording }
 
 pub fn add_routes(edit router: http.Router<Text>) {
   router.write("POST /surveys", open)
   router.write("POST /surveys/:id/send-back", send_back)
   router.write("POST /surveys/:id/seal", seal)
+  router.write("POST /surveys/:id/withdraw", withdraw)
 
   // These have something for each of up to a thousand legs.
   router.with(http.Options { max_body: 4 << 20 }, group => {
@@ -117,5 +118,14 @@ fn seal(caller: SignedIn<Text>, request: Request, id: Str, signing: Signing) -> 
     sealed = survey_at(state, id, signing.revision).sealed(own_seal)
     check_citation(state, sealed)
     save(edit state, id, sealed)
+  })
+}
+
+data Withdrawing is Json { revision: Int, reason: Reason }
+
+fn withdraw(caller: SignedIn<Text>, request: Request, id: Str, asked: Withdrawing) -> Response {
+  database.write(request, caller, (state, tx) => {
+    withdrawal = Withdrawal { reason: asked.reason, by: access.permit(state, tx, :withdraw) }
+    save(edit state, id, survey_at(state, id, asked.revision).withdrawn(withdrawal))
   })
 }
