@@ -342,3 +342,24 @@ test "a withdrawn survey goes no further, and doesn't hold up its parcel" with s
     expect seal(firm.surveyor, firm.checked()).status() == 200
   })
 }
+
+test "surveys are listed by stage and by parcel, a page at a time" with scenarios {
+  with_server(() => {
+    firm = hire_firm()
+    first = seal(firm.surveyor, firm.checked())
+    second = seal(firm.surveyor, firm.checked(replacing(first)))
+    _ = firm.measured(replacing(second))
+    other = firm.measured(`{"parcel":"Lot 8","unit":"meters"}`)
+
+    expect firm.drafter.get("/surveys?stage=drafting").int_at("surveys.size") == 2
+    expect firm.drafter.get("/surveys?parcel=lot+7").int_at("surveys.size") == 3
+    expect firm.drafter.get("/surveys?stage=done").status() == 400
+
+    sealed = firm.drafter.get("/surveys?parcel=lot+7&stage=sealed")
+    expect sealed.int_at("surveys.size") == 2
+    expect sealed.text_at("surveys.0.replaced_by") == second.text_at("id")
+
+    next = firm.drafter.get("/surveys?limit=3").text_at("next")
+    expect firm.drafter.get("/surveys?from={next}").text_at("surveys.0.id") == other.text_at("id")
+  })
+}

@@ -7,10 +7,17 @@ import ./survey { Survey, parcel_key }
 
 pub const admin_role = 1
 
-pub data SurveyIndexes { replaced: store.Index<Text> }
+pub data SurveyIndexes {
+  parcel: store.Index<Text>,
+  stage: store.Index<Text>,
+  replaced: store.Index<Text>,
+}
 
 pub SurveyIndexes is store.Indexes<Text, Survey> {
   fn add_keys(edit self, _id: Text, survey: Survey) {
+    @parcel.add(parcel_key(survey.parcel))
+    @stage.add(survey.stage().name)
+
     // Several surveys may cite the same one, but only one of them can be sealed.
     if survey.seal is not none and survey.replaces is some(cited) { @replaced.add_unique(cited) }
   }
