@@ -1,6 +1,8 @@
 // These tests run the real server on a simulated network, disk and clock.
 import json
 import tasks
+import server/access_test { Customer }
+import server/request_search
 import server/scenarios { anonymous, power_loss, start }
 import ./firm {
   admin_settings, approve, crew_duties, describe, step, drafter_duties, hire, hire_firm, is_refused,
@@ -362,4 +364,52 @@ test "surveys are listed by stage and by parcel, a page at a time" with scenario
     next = firm.drafter.get("/surveys?limit=3").text_at("next")
     expect firm.drafter.get("/surveys?from={next}").text_at("surveys.0.id") == other.text_at("id")
   })
+}
+
+// Takes a survey to each stage, so that the next two tests have a working request for every route.
+fn set_up_firm(name: Str) -> Customer {
+  (firm, admin) = (hire_firm(name), log_in("admin"))
+  (leaver, leaver_id) = hire(admin, "{name}lee", crew_duties)
+  change = json.object().put("password", "{name}lee password").put("new_password", "{name} anew 1")
+  spare = leaver.with_login(leaver.post("/password", change.finish()))
+
+  parcel = "{name}'s lot"
+  sealed = seal(
+    firm.surveyor,
+    firm.checked(json.object().put("parcel", parcel).put("unit", "feet").finish()),
+  )
+  again = replacing(sealed, parcel)
+  _ = spare.post("/surveys", again)
+  _ = firm.checked(again)
+  _ = describe(firm.drafter, firm.measured(again))
+  _ = send_back(firm.checker, firm.checked(again), "drafter")
+  _ = withdraw(firm.surveyor, firm.measured(again))
+  _ = firm.surveyor.put("/tolerance", `{"tolerance":10000}`)
+
+  Customer {
+    people: [firm.surveyor, firm.checker, firm.drafter, firm.crew],
+    staff: [admin],
+    staff_only: ["POST PUT DELETE /people/*"],
+    refused: [
+      (firm.crew, "POST PUT /surveys/:id/* /tolerance except /surveys/:id/loop"),
+      (firm.drafter, "POST PUT /surveys/* /tolerance except /surveys/:id/description"),
+      (
+        firm.checker,
+        "POST PUT /surveys/* /tolerance except /surveys/:id/check /surveys/:id/send-back",
+      ),
+      (firm.surveyor, "POST /surveys/:id/loop /surveys/:id/description /surveys/:id/check"),
+    ],
+    leavers: [(spare, admin.new_request("DELETE", "/people/{leaver_id}", ""))],
+  }
+}
+
+// There's one firm, whose people share every survey.
+test "each route keeps to its duties, and keeps strangers out" with scenarios {
+  set_time_limit(5m)
+  access_test.run(with_server, set_up_firm, [:shared("/*")])
+}
+
+test "no sequence of requests breaks a rule" (seed: request_search.Seed) with scenarios {
+  set_time_limit(5m)
+  request_search.run(with_server, seed, set_up_firm)
 }
