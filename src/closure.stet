@@ -1,7 +1,7 @@
 // How far a loop misses its starting point, and whether that's within the firm's tolerance.
 import json { Json }
 import ./leg { Leg, Legs, Length, perimeter }
-import ./plane { Point, end_of, grains_per_thousandth, root }
+import ./plane { Point, end_of, grains_per_thousandth, offset, root }
 
 // A tolerance of 10,000 lets a loop miss by one part in 10,000 of its perimeter.
 pub type Tolerance = Int where 1 <= it <= 1_000_000
@@ -19,9 +19,26 @@ pub data Closure is Json {
   is_within_tolerance: Bool,
 }
 
+// The miss, times the tolerance, is at most the perimeter. Both sides are squared, and in grains.
+spec fn is_small_miss(north: Int, east: Int, thousandths: Int, tolerance: Int) -> Bool {
+  grains = thousandths * 1_000_000_000
+  (north * north + east * east) * (tolerance * tolerance) <= grains * grains
+}
+
+pub spec fn closes(legs: [Leg], tolerance: Int) -> Bool {
+  is_small_miss(
+    legs.sum(leg => offset(leg).north),
+    legs.sum(leg => offset(leg).east),
+    legs.sum(leg => leg.distance.units),
+    tolerance,
+  )
+}
+
 // Whether a loop of this perimeter may end at `end`. It compares squares, so that no root is
 // rounded, and a miss of exactly the tolerance passes.
 pub fn is_within(end: Point, length: Length, tolerance: Tolerance) -> Bool {
+  claim result == is_small_miss(end.north, end.east, length.units, tolerance)
+
   grains = i128(length.units) * grains_per_thousandth
   end.squared_length() <= grains * grains / (tolerance * tolerance)
 }
@@ -33,6 +50,9 @@ fn shown(grains: Int) -> Miss {
 pub fn miss_of(end: Point) -> Miss { shown(end.length()) }
 
 pub fn of(legs: Legs, tolerance: Tolerance) -> Closure {
+  claim result.is_within_tolerance == closes(legs, tolerance)
+  claim result.tolerance == tolerance
+
   (end, length) = (end_of(legs), perimeter(legs))
   miss = miss_of(end)
   grains = i128(length.units) * grains_per_thousandth

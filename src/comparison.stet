@@ -42,9 +42,55 @@ fn is_unpaired(these: [Leg], those: [Leg]) -> Bool {
   here == 0 or these[1..=these.size - those.size].any(later => likeness(later, other) > here)
 }
 
+spec fn agree(leg: Leg, course: Leg) -> Bool {
+  leg.bearing.azimuth() == course.bearing.azimuth() and leg.distance == course.distance
+}
+
+pub spec fn all_agree(legs: [Leg], courses: [Leg]) -> Bool {
+  legs.size == courses.size and every at in 0..legs.size { agree(legs[at], courses[at]) }
+}
+
 pub fn differences(legs: [Leg], courses: [Leg]) -> List<Difference> {
+  claim result.is_empty() == all_agree(legs, courses)
+
+  // One difference never hides another.
+  claim every at in 0..courses.size {
+    result.any(it => it.course == at + 1) or legs.any(leg => agree(leg, courses[at]))
+  }
+
+  claim every at in 0..legs.size {
+    result.any(it => it.leg == at + 1) or courses.any(course => agree(legs[at], course))
+  }
+
+  claim if legs.size == courses.size {
+    every at in 0..legs.size {
+      agree(legs[at], courses[at]) or result.any(it => it.course == at + 1)
+    }
+  }
+
   var found = List<Difference>(), i = 0, j = 0
   while i < legs.size or j < courses.size {
+    invariant 0 <= i <= legs.size and 0 <= j <= courses.size
+    invariant if legs.size == courses.size { i == j }
+    invariant if found.is_empty() {
+      i == j and every at in 0..i { agree(legs[at], courses[at]) }
+    }
+
+    invariant if all_agree(legs, courses) { found.is_empty() }
+    invariant every at in 0..j {
+      found.any(it => it.course == at + 1) or legs.any(leg => agree(leg, courses[at]))
+    }
+
+    invariant every at in 0..i {
+      found.any(it => it.leg == at + 1) or courses.any(course => agree(legs[at], course))
+    }
+
+    invariant if legs.size == courses.size {
+      every at in 0..i {
+        agree(legs[at], courses[at]) or found.any(it => it.course == at + 1)
+      }
+    }
+
     number = found.size + 1
     if is_unpaired(legs[i..], courses[j..]) {
       found.push(Difference { number, kind: :omitted_leg, leg: i + 1, measured: legs[i] })

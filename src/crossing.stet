@@ -58,9 +58,19 @@ fn clash(legs: [Leg], lines: [Line], i: Int, j: Int) -> Bool {
   }
 }
 
-// Returns the first crossing that the crew would have walked into.
-pub fn find(legs: [Leg], closes: Bool) -> Crossing? {
-  lines = lines_of(legs, closes)
+fn first_clash(legs: [Leg], lines: [Line]) -> Crossing? {
+  require lines.size == legs.size
+  claim if result is none {
+    every j in 1..lines.size {
+      every i in 0..j { not clash(legs, lines, i, j) }
+    }
+  }
+
+  claim if result is some(found) {
+    1 <= found.leg < found.other_leg <= lines.size
+      and clash(legs, lines, found.leg - 1, found.other_leg - 1)
+  }
+
   for j in 1..lines.size {
     for i in 0..j {
       if clash(legs, lines, i, j) { return Crossing { leg: i + 1, other_leg: j + 1 } }
@@ -69,3 +79,6 @@ pub fn find(legs: [Leg], closes: Bool) -> Crossing? {
 
   none
 }
+
+// Returns the first crossing that the crew would have walked into.
+pub fn find(legs: [Leg], closes: Bool) -> Crossing? { first_clash(legs, lines_of(legs, closes)) }

@@ -67,6 +67,10 @@ pub fn offset(leg: Leg) -> Point {
 
 // Where the last leg ends.
 pub fn end_of(legs: [Leg]) -> Point {
-  offsets = legs.map(leg => offset(leg))
-  Point { north: offsets.sum(it => it.north), east: offsets.sum(it => it.east) }
+  claim result.north == legs.sum(leg => offset(leg).north)
+  claim result.east == legs.sum(leg => offset(leg).east)
+
+  var end = start
+  for leg in legs { end = end.plus(offset(leg)) }
+  end
 }

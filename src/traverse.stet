@@ -19,6 +19,9 @@ pub Traverse is Json, store.Row
 pub fn Traverse.passes(self) -> Bool { @closure.is_within_tolerance and @crossing is none }
 
 pub fn judge(legs: Legs, tolerance: Tolerance) -> Traverse {
+  claim result.legs == legs and result.closure.tolerance == tolerance
+  claim result.passes() == (closure.closes(legs, tolerance) and crossing.find(legs, true) is none)
+
   found = closure.of(legs, tolerance)
   closes = found.is_within_tolerance
   Traverse {
