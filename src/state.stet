@@ -28,7 +28,7 @@ pub type State {
   pub people: store.Table<Text, Person> = store.Table(),  // by member id
   pub surveys: store.Table<Text, Survey, store.InMemory, SurveyIndexes> = store.Table(),
   pub in_force: store.Table<Text, Text> = store.Table(),  // the last sealed survey, by parcel key
-  // each survey as it has ever been
+  // Each survey as it has ever been, by id and revision.
   pub revisions: store.Table<(Text, Int), Survey> = store.Table(),
 }
 
@@ -62,24 +62,30 @@ pub State is saved_state.Stored {
     tx.guard_rule("only the admin gives duties", by_admin)
 
     none_removed = surveys.all_changes(before.surveys, (_, _, survey) => survey is not none)
-    tx.guard_rule("no survey is removed", none_removed)
+    kept_none_removed = tx.keeps_rule("no survey is removed", none_removed)
+    proved require kept_none_removed
 
     seals_are_final = surveys.all_old_rows(before.surveys, survey => survey.seal is none)
-    tx.guard_rule("a sealed survey never changes", seals_are_final)
+    kept_seals_are_final = tx.keeps_rule("a sealed survey never changes", seals_are_final)
+    proved require kept_seals_are_final
 
     by_surveyor = surveys.all_changes(before.surveys, (_, _, survey) => {
       seal = survey?.seal else return true
       seal.by.person == tx.user_id and before.people.get(tx.user_id)?.license == seal.license
     })
 
-    tx.guard_rule("a surveyor seals in their own name, under their own license", by_surveyor)
+    kept_by_surveyor =
+      tx.keeps_rule("a surveyor seals in their own name, under their own license", by_surveyor)
+    proved require kept_by_surveyor
 
     seals_what_was_checked = surveys.all_changes(before.surveys, (_, was, now) => {
       survey = now else return true
       survey.seal is none or (was is some(checked) and survey.is_sealed_copy_of(checked))
     })
 
-    tx.guard_rule("what's sealed is just what was checked", seals_what_was_checked)
+    kept_seals_what_was_checked =
+      tx.keeps_rule("what's sealed is just what was checked", seals_what_was_checked)
+    proved require kept_seals_what_was_checked
 
     by_checker = surveys.all_new_values(
       before.surveys,
@@ -90,7 +96,8 @@ pub State is saved_state.Stored {
       },
     )
 
-    tx.guard_rule("only a checker resolves differences", by_checker)
+    kept_by_checker = tx.keeps_rule("only a checker resolves differences", by_checker)
+    proved require kept_by_checker
 
     cites_the_last = surveys.all_changes(before.surveys, (id, _, now) => {
       survey = now else return true
@@ -98,10 +105,11 @@ pub State is saved_state.Stored {
         or (before.has_right_citation(survey) and in_force.get(parcel_key(survey.parcel)) == id)
     })
 
-    tx.guard_rule(
+    kept_cites_the_last = tx.keeps_rule(
       "a newly sealed survey cites the one in force, and takes its place",
       cites_the_last,
     )
+    proved require kept_cites_the_last
 
     only_replaced = in_force.all_changes(before.in_force, (parcel, was, now) => {
       id = now else return false
@@ -109,9 +117,21 @@ pub State is saved_state.Stored {
       survey.seal is not none and survey.replaces == was and parcel_key(survey.parcel) == parcel
     })
 
-    tx.guard_rule("a survey stays in force until a sealed one cites it", only_replaced)
+    kept_only_replaced =
+      tx.keeps_rule("a survey stays in force until a sealed one cites it", only_replaced)
+    proved require kept_only_replaced
+
+    // Naming the revision that you saw only protects you if every change moves it on.
+    revision_moves = surveys.all_changes(before.surveys, (_, was, now) => {
+      earlier = was else return true
+      now is some(later) and later.revision == earlier.revision + 1
+    })
+
+    kept_revision_moves = tx.keeps_rule("each change to a survey is a new revision", revision_moves)
+    proved require kept_revision_moves
 
     history_is_fixed = revisions.all_old_rows(before.revisions, _ => false)
-    tx.guard_rule("a past revision never changes", history_is_fixed)
+    kept_history_is_fixed = tx.keeps_rule("a past revision never changes", history_is_fixed)
+    proved require kept_history_is_fixed
   }
 }

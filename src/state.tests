@@ -86,3 +86,8 @@ test "a survey in force gives way only to a sealed one that cites it" {
   expect broken_by("sam", state => state.in_force.put("lot 3", "citing")) == stays
   expect broken_by("sam", state => state.in_force.put("lot 1", "sealed")) == stays
 }
+
+test "a survey can't change behind its revision" {
+  expect broken_by("dana", state => state.surveys.put("drafted", drafted("Lot 9")))
+    == "each change to a survey is a new revision"
+}

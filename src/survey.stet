@@ -5,7 +5,8 @@ import json { Json }
 import unicode
 import server/store
 import ./closure { Tolerance }
-import ./comparison { Difference, differences }
+import ./comparison { Difference, all_agree, differences }
+import ./crossing
 import ./description
 import ./leg { Legs, Unit }
 import ./person { License }
@@ -70,6 +71,21 @@ pub type Survey {
   pub readonly withdrawal: Withdrawal? = none,
   pub readonly sent_back: SentBack? = none,  // shown until the next check
 }
+  // Nothing is built on a loop that has to go back to the field.
+  claim if @description is not none { @fieldwork is some(work) and work.traverse.passes() }
+  // A description with no differences gives just what was measured.
+  claim if @description is some(draft)
+      and @fieldwork is some(work)
+      and draft.differences.is_empty() {
+        all_agree(work.traverse.legs, draft.traverse.legs)
+      }
+  // A checked description closes, and has a resolution for each difference.
+  claim if @check is some(check) {
+    @description is some(draft)
+      and draft.traverse.passes()
+      and draft.is_resolved_by(check.resolutions)
+  }
+  claim if @seal is not none { @check is not none and @withdrawal is none }
 
 pub Survey is Json, store.Row
 
@@ -95,6 +111,16 @@ fn Survey.wrong_stage(self) -> error.Error {
 }
 
 pub fn Survey.measured(self, legs: Legs, tolerance: Tolerance, by: Stamp) -> Survey {
+  claim succeeds == (@stage() is :field)
+  claim if succeeds {
+    result.fieldwork is some(work) and work.traverse.legs == legs
+  }
+
+  claim if succeeds {
+    is_good = closure.closes(legs, tolerance) and crossing.find(legs, true) is none
+    result.stage() == if is_good { Stage.drafting } else { Stage.field }
+  }
+
   if @stage() is not :field { fail @wrong_stage() }
   fieldwork = Fieldwork { traverse: judge(legs, tolerance), by }
   Survey { ..self, revision: @revision + 1, fieldwork }
@@ -102,6 +128,14 @@ pub fn Survey.measured(self, legs: Legs, tolerance: Tolerance, by: Stamp) -> Sur
 
 // The drafter sees the differences at once, and may redraft until the description is checked.
 pub fn Survey.described(self, text: Wording, by: Stamp) -> Survey {
+  claim if succeeds {
+    result.fieldwork == @fieldwork
+      and @fieldwork is some(work)
+      and result.description is some(draft)
+      and draft.text == text
+      and draft.differences == differences(work.traverse.legs, draft.traverse.legs)
+  }
+
   if @stage() is not (:drafting | :checking) { fail @wrong_stage() }
   measured = (@fieldwork else panic("it has left the field")).traverse
   courses = description.parse(text, @unit) catch e { fail unreadable(e) }
@@ -166,6 +200,8 @@ table can_return(stage: Stage, to: Desk) -> Bool {
 }
 
 pub fn Survey.sealed(self, seal: Seal) -> Survey {
+  claim succeeds == (@stage() is :sealing)
+
   if @stage() is not :sealing { fail @wrong_stage() }
   Survey { ..self, revision: @revision + 1, seal }
 }

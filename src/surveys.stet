@@ -30,6 +30,7 @@ fn open(caller: SignedIn<Text>, request: Request, new: NewSurvey) -> Response {
     survey = Survey(new.parcel, new.unit, new.replaces, access.permit(state, tx, :open))
     check_citation(state, survey)
     id = tx.new_id()
+    if state.surveys.has(id) { panic("a new id is in use") }
     state.save(id, survey)
     http.json_of(201, records.view(state, id, survey))
   })
