@@ -20,3 +20,26 @@ The spec is silent on these. Each says what the service does until the owner dec
 4. Only a licensed surveyor seals, and what's sealed is just what they were looking at.
 5. A sealed survey never changes, and is never lost.
 6. A sealed survey is replaced only by a new one that cites it, and by one at most.
+
+## Other rules
+- A miss of exactly the tolerance passes. A loop that has been accepted stays so if the tolerance
+  is later tightened, and its description is held to the same one as it was.
+- Touching itself, or doubling back along a leg, counts as crossing. Only the first crossing is named.
+- To look for a crossing, a loop that's within tolerance has its last leg drawn to the start. So a
+  slight overshoot isn't a crossing. The stored measurements are never adjusted.
+- A suspect is one leg's distance or bearing. A wrong angle that turns all of the later legs isn't
+  looked for.
+- A description starts at the crew's first corner and goes the same way around. One that doesn't
+  shows as many differences.
+- A second of arc, or a thousandth of a unit, is a difference. N 90°00'00" E and S 90°00'00" E aren't.
+- Monuments aren't compared with anything, so even a survey with no differences needs a check.
+- A course's monument can't have the word "thence" or a bearing in it. The first monument may have
+  a bearing, as a tie to another.
+- Sending a survey back clears its description and its check, and to the field also its loop. They
+  stay in its past revisions.
+- Parcel names that differ only in case or spacing are the same parcel.
+- Several surveys of a parcel may be under way. The first to be sealed wins, and the others can
+  then never be sealed, since a citation can't be edited.
+- The admin isn't a surveyor unless given that duty, but can give it to anyone, themselves included.
+- Nobody can reset a forgotten password, since they could then seal as its owner. The admin
+  disables the account, for good, and invites the person under a new name.
