@@ -44,6 +44,7 @@ test "a surveyor has a license, and nobody else does" with scenarios {
     admin = log_in("admin")
     path = "/people/{hire(admin, "sam", crew_duties).1}/duties"
     expect admin.put(path, `{"duties":["surveyor"]}`).status() == 400
+    expect admin.put(path, `{"duties":["surveyor"]}`).contains("a surveyor needs a license")
     expect admin.put(path, `{"duties":["checker"],"license":"LS 1"}`).status() == 400
     expect admin.put(path, `{"duties":["surveyor"],"license":"LS 1"}`).text_at("license") == "LS 1"
   })

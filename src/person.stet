@@ -8,6 +8,7 @@ pub type License = Text where 1 <= it.size <= 100 and not it.is_blank() and not 
 
 // In a small firm, one person may have several duties.
 pub data Person { duties: List<Duty>, license: License? = none }
-  where duties.has(:surveyor) == (license is not none)
+  where duties.has(:surveyor) == (license is not none),
+    "a surveyor needs a license, and nobody else has one"
 
 pub Person is Json
