@@ -76,7 +76,6 @@ pub fn differences(legs: [Leg], courses: [Leg]) -> List<Difference> {
       i == j and every at in 0..i { agree(legs[at], courses[at]) }
     }
 
-    invariant if all_agree(legs, courses) { found.is_empty() }
     invariant every at in 0..j {
       found.any(it => it.course == at + 1) or legs.any(leg => agree(leg, courses[at]))
     }

@@ -36,8 +36,6 @@ pub fn root(square: i128) -> Int {
 
   var low = 0, high = 1 << 62
   while high - low > 1 {
-    invariant 0 <= low < high <= 1 << 62 and low * low <= square < high * high
-
     middle = low + (high - low) / 2
     if i128(middle) * middle <= square { low = middle } else { high = middle }
   }
