@@ -120,6 +120,29 @@ test "a loop is judged by the tolerance that a surveyor has set" with scenarios 
   })
 }
 
+test "a description is held to the tolerance that its loop was accepted under" with scenarios {
+  with_server(() => {
+    firm = hire_firm()
+    one_in_6000 = "N 100.05, E 50, S 100, W 50"
+    strict = firm.measured()
+    expect firm.surveyor.put("/tolerance", `{"tolerance":5000}`).status() == 200
+    too_loose = describe(firm.drafter, strict, one_in_6000)
+    expect too_loose.int_at("description.traverse.closure.tolerance") == 10_000
+    expect is_refused(approve(firm.checker, too_loose, [1]), 409, "bad_boundary")
+
+    lenient = measure(firm.crew, firm.crew.post("/surveys", lot_7), one_in_6000)
+    expect firm.surveyor.put("/tolerance", `{"tolerance":20000}`).status() == 200
+    checked = approve(firm.checker, describe(firm.drafter, lenient, one_in_6000))
+    expect checked.int_at("description.traverse.closure.tolerance") == 5_000
+    expect seal(firm.surveyor, checked).text_at("stage") == "sealed"
+
+    // A loop that's measured again is judged by the new one.
+    again = measure(firm.crew, send_back(firm.checker, too_loose, "field"), one_in_6000)
+    expect again.int_at("fieldwork.traverse.closure.tolerance") == 20_000
+    expect again.text_at("stage") == "field"
+  })
+}
+
 test "a description is compared with the accepted loop, and can be redrafted" with scenarios {
   with_server(() => {
     firm = hire_firm()
@@ -143,6 +166,7 @@ test "a description is compared with the accepted loop, and can be redrafted" wi
     expect slipped.int_at("description.differences.size") == 1
     expect slipped.json_at("description.differences.0.measured.distance") == "50.000"
     expect slipped.json_at("description.differences.0.written.distance") == "5.000"
+    expect slipped.json_at("description.traverse.legs.1.distance") == "5.000"
     expect describe(firm.drafter, slipped).int_at("description.differences.size") == 0
   })
 }

@@ -6,11 +6,10 @@ import unicode
 import server/store
 import ./closure { Tolerance }
 import ./comparison { Difference, all_agree, differences }
-import ./crossing
 import ./description
 import ./leg { Legs, Unit }
 import ./person { License }
-import ./traverse { Traverse, judge }
+import ./traverse { Traverse, is_sound, judge }
 
 // A parcel's number or name, on one line.
 pub type Parcel = Text
@@ -117,8 +116,7 @@ pub fn Survey.measured(self, legs: Legs, tolerance: Tolerance, by: Stamp) -> Sur
   }
 
   claim if succeeds {
-    is_good = closure.closes(legs, tolerance) and crossing.find(legs, true) is none
-    result.stage() == if is_good { Stage.drafting } else { Stage.field }
+    result.stage() == if is_sound(legs, tolerance) { Stage.drafting } else { Stage.field }
   }
 
   if @stage() is not :field { fail @wrong_stage() }
@@ -128,12 +126,18 @@ pub fn Survey.measured(self, legs: Legs, tolerance: Tolerance, by: Stamp) -> Sur
 
 // The drafter sees the differences at once, and may redraft until the description is checked.
 pub fn Survey.described(self, text: Wording, by: Stamp) -> Survey {
+  claim succeeds == (@stage() is :drafting | :checking and description.parse(text, @unit) returns _)
+
+  // What's compared and judged is what the stored text says.
   claim if succeeds {
     result.fieldwork == @fieldwork
       and @fieldwork is some(work)
       and result.description is some(draft)
       and draft.text == text
-      and draft.differences == differences(work.traverse.legs, draft.traverse.legs)
+      and description.parse(text, @unit) returns courses
+      and draft.traverse.legs == courses
+      and draft.differences == differences(work.traverse.legs, courses)
+      and draft.traverse.passes() == is_sound(courses, work.traverse.closure.tolerance)
   }
 
   if @stage() is not (:drafting | :checking) { fail @wrong_stage() }

@@ -18,9 +18,14 @@ pub Traverse is Json, store.Row
 
 pub fn Traverse.passes(self) -> Bool { @closure.is_within_tolerance and @crossing is none }
 
+// Whether the loop is within the tolerance, and doesn't cross itself.
+pub spec fn is_sound(legs: Legs, tolerance: Tolerance) -> Bool {
+  closure.closes(legs, tolerance) and crossing.find(legs, true) is none
+}
+
 pub fn judge(legs: Legs, tolerance: Tolerance) -> Traverse {
   claim result.legs == legs and result.closure.tolerance == tolerance
-  claim result.passes() == (closure.closes(legs, tolerance) and crossing.find(legs, true) is none)
+  claim result.passes() == is_sound(legs, tolerance)
 
   found = closure.of(legs, tolerance)
   closes = found.is_within_tolerance
