@@ -1,4 +1,6 @@
 // Lists the differences between a description's courses and the measured legs.
+part proofs/comparison
+
 import json { Json }
 import ./leg { Leg }
 
@@ -50,7 +52,51 @@ pub spec fn all_agree(legs: [Leg], courses: [Leg]) -> Bool {
   legs.size == courses.size and every at in 0..legs.size { agree(legs[at], courses[at]) }
 }
 
+// What's left of the legs, once those with the given numbers are crossed out.
+spec fn crossed_out(legs: [Leg], numbers: [Int?]) -> [Leg] {
+  range_list(0, legs.size).filter(at => not numbers.has(at + 1)).map(at => legs[at])
+}
+
+type Source = measured | written
+
+fn Difference.place_in(self, source: Source) -> Int? {
+  if source is :measured { @leg } else { @course }
+}
+
+// This is ordinary code, so that a stored survey can be tested as it's read.
+fn unlisted(legs: [Leg], listed: [Difference], source: Source) -> List<Leg> {
+  claim never panics
+  claim result == crossed_out(legs, listed.map(it => it.place_in(source)))
+
+  numbers = listed.map(it => it.place_in(source))
+  var left = List<Leg>()
+  for at, leg in legs {
+    invariant left == crossed_out(legs[..at], numbers)
+
+    proof one_more_leg(legs, at, numbers)
+    if not numbers.has(at + 1) { left.push(leg) }
+  }
+
+  left
+}
+
+spec fn quotes(legs: [Leg], number: Int?, shown: Leg?) -> Bool {
+  if number is some(n) { 1 <= n <= legs.size and shown == legs[n - 1] } else { shown is none }
+}
+
+// Whether `listed` hides nothing. It doesn't say which course should be paired with which leg, so a
+// better pairing would leave it true of the old records.
+pub spec fn accounts_for(listed: [Difference], legs: [Leg], courses: [Leg]) -> Bool {
+  all_agree(unlisted(legs, listed, :measured), unlisted(courses, listed, :written))
+    and every at, difference in listed {
+      difference.number == at + 1
+        and quotes(legs, difference.leg, difference.measured)
+        and quotes(courses, difference.course, difference.written)
+    }
+}
+
 pub fn differences(legs: [Leg], courses: [Leg]) -> List<Difference> {
+  claim accounts_for(result, legs, courses)
   claim result.is_empty() == all_agree(legs, courses)
 
   // One difference never hides another.
@@ -71,6 +117,7 @@ pub fn differences(legs: [Leg], courses: [Leg]) -> List<Difference> {
   var found = List<Difference>(), i = 0, j = 0
   while i < legs.size or j < courses.size {
     invariant 0 <= i <= legs.size and 0 <= j <= courses.size
+    invariant accounts_for(found, legs[..i], courses[..j])
     invariant if legs.size == courses.size { i == j }
     invariant if found.is_empty() {
       i == j and every at in 0..i { agree(legs[at], courses[at]) }
@@ -91,6 +138,7 @@ pub fn differences(legs: [Leg], courses: [Leg]) -> List<Difference> {
     }
 
     number = found.size + 1
+    spec (done, done_legs, done_courses) = (found, i, j)
     if is_unpaired(legs[i..], courses[j..]) {
       found.push(Difference { number, kind: :omitted_leg, leg: i + 1, measured: legs[i] })
       i += 1
@@ -105,6 +153,12 @@ pub fn differences(legs: [Leg], courses: [Leg]) -> List<Difference> {
 
       i += 1
       j += 1
+    }
+
+    proof if found.size > done.size {
+      listing_one_more(done, found, legs, done_legs, i, courses, done_courses, j)
+    } else {
+      passing_a_pair(done, legs, done_legs, courses, done_courses)
     }
   }
 

@@ -5,7 +5,7 @@ import json { Json }
 import unicode
 import server/store
 import ./closure { Tolerance }
-import ./comparison { Difference, all_agree, differences }
+import ./comparison { Difference, accounts_for, all_agree, differences }
 import ./description
 import ./leg { Legs, Unit }
 import ./person { License }
@@ -78,6 +78,11 @@ pub type Survey {
       and draft.differences.is_empty() {
         all_agree(work.traverse.legs, draft.traverse.legs)
       }
+  // Its differences leave nothing out, and it's held to the same tolerance as its loop.
+  claim if @description is some(draft) and @fieldwork is some(work) {
+    accounts_for(draft.differences, work.traverse.legs, draft.traverse.legs)
+      and draft.traverse.closure.tolerance == work.traverse.closure.tolerance
+  }
   // A checked description closes, and has a resolution for each difference.
   claim if @check is some(check) {
     @description is some(draft)
