@@ -123,8 +123,7 @@ pub State is saved_state.Stored {
 
     // Naming the revision that you saw only protects you if every change moves it on.
     revision_moves = surveys.all_changes(before.surveys, (_, was, now) => {
-      earlier = was else return true
-      now is some(later) and later.revision == earlier.revision + 1
+      now is some(later) and later.revision - 1 == (was?.revision else 0)
     })
 
     kept_revision_moves = tx.keeps_rule("each change to a survey is a new revision", revision_moves)
@@ -133,5 +132,19 @@ pub State is saved_state.Stored {
     history_is_fixed = revisions.all_old_rows(before.revisions, _ => false)
     kept_history_is_fixed = tx.keeps_rule("a past revision never changes", history_is_fixed)
     proved require kept_history_is_fixed
+
+    is_recorded = surveys.all_changes(before.surveys, (id, _, now) => {
+      now is some(survey) and revisions.get((id, survey.revision)) == survey
+    })
+
+    kept_is_recorded = tx.keeps_rule("each revision is recorded just as it is", is_recorded)
+    proved require kept_is_recorded
+
+    history_is_true = revisions.all_changes(before.revisions, (key, _, now) => {
+      now is some(survey) and survey.revision == key.1 and surveys.get(key.0) == survey
+    })
+
+    kept_history_is_true = tx.keeps_rule("no revision is made up", history_is_true)
+    proved require kept_history_is_true
   }
 }

@@ -7,11 +7,18 @@ fn stamp(person: Str) -> Stamp { Stamp { person, name: person, at: Moment.epoch(
 
 fn seal_of(person: Str) -> Seal { Seal { license: "LS 1", by: stamp(person) } }
 
-fn drafted(parcel: Str, replaces: Text? = none) -> Survey {
-  legs = loop_of("N 100, E 50, S 100, W 50")
+const rectangle = "N 100, E 50, S 100, W 50"
+
+fn opened(parcel: Str, replaces: Text? = none) -> Survey {
   Survey(parcel, :feet, replaces, stamp("cruz"))
-    .measured(legs, 10_000, stamp("cruz"))
-    .described(written(legs), stamp("dana"))
+}
+
+fn measured(parcel: Str, replaces: Text? = none) -> Survey {
+  opened(parcel, replaces).measured(loop_of(rectangle), 10_000, stamp("cruz"))
+}
+
+fn drafted(parcel: Str, replaces: Text? = none) -> Survey {
+  measured(parcel, replaces).described(written(loop_of(rectangle)), stamp("dana"))
 }
 
 fn checked(parcel: Str, replaces: Text? = none) -> Survey {
@@ -90,4 +97,29 @@ test "a survey in force gives way only to a sealed one that cites it" {
 test "a survey can't change behind its revision" {
   expect broken_by("dana", state => state.surveys.put("drafted", drafted("Lot 9")))
     == "each change to a survey is a new revision"
+}
+
+test "a survey's revisions are numbered from 1" {
+  rule = "each change to a survey is a new revision"
+  expect broken_by("cruz", state => state.save("new", opened("Lot 9"))) is none
+  expect broken_by("cruz", state => state.save("new", measured("Lot 9"))) == rule
+}
+
+test "the history has each revision as it was, and nothing else" {
+  recorded = "each revision is recorded just as it is"
+  expect broken_by("chen", state => state.surveys.put("drafted", checked("Lot 1"))) == recorded
+  expect broken_by("chen", state => {
+    state.surveys.put("drafted", checked("Lot 1"))
+    state.revisions.put(("drafted", 4), checked("Lot 9"))
+  }) == recorded
+
+  (key, survey) = each(
+    (("drafted", 2), measured("Lot 1")),
+    (("drafted", 4), checked("Lot 1")),
+    (("drafted", 4), drafted("Lot 1")),
+    (("unknown", 3), drafted("Lot 1")),
+  )
+
+  expect broken_by("chen", state => state.revisions.put((key.0, key.1), survey))
+    == "no revision is made up"
 }
