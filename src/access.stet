@@ -18,6 +18,8 @@ table may(duty: Duty, action: Action) -> Bool {
 // Fails with 403 unless the person making this change may take the action. It reads their duties
 // inside the change, so one that has just been taken away no longer counts.
 pub fn permit(state: State, tx: Tx, action: Action) -> Stamp {
+  claim if succeeds { tx.members.get(tx.user_id)?.name == result.name }
+
   is_allowed =
     state.people.get(tx.user_id) is some(person) and person.duties.any(duty => may(duty, action))
 

@@ -2,8 +2,8 @@
 import server/saved_state { Tx }
 import server/store
 import ./closure { Tolerance }
-import ./person { Person }
-import ./survey { Survey, parcel_key }
+import ./person { Duty, Person }
+import ./survey { Stamp, Survey, parcel_key }
 
 pub const admin_role = 1
 
@@ -51,6 +51,14 @@ pub fn State.replacement_of(self, id: Str) -> Text? {
   @surveys.find(it => it.replaced, id).map(found => found.0)
 }
 
+// Whether the stamp, if any, has this change's sender and time, and they have one of the duties.
+// It doesn't ask src/access.stet, so that a slip there can't get past the rules too.
+fn State.is_own_stamp(self, tx: Tx, stamp: Stamp?, duties: [Duty]) -> Bool {
+  by = stamp else return true
+  sender = @people.get(tx.user_id) else return false
+  by.person == tx.user_id and by.at == tx.now and duties.any(duty => sender.duties.has(duty))
+}
+
 pub State is saved_state.Stored {
   keeps_members = true
 
@@ -71,7 +79,8 @@ pub State is saved_state.Stored {
 
     by_surveyor = surveys.all_changes(before.surveys, (_, _, survey) => {
       seal = survey?.seal else return true
-      seal.by.person == tx.user_id and before.people.get(tx.user_id)?.license == seal.license
+      before.is_own_stamp(tx, seal.by, [:surveyor])
+        and before.people.get(tx.user_id)?.license == seal.license
     })
 
     kept_by_surveyor =
@@ -90,13 +99,10 @@ pub State is saved_state.Stored {
     by_checker = surveys.all_new_values(
       before.surveys,
       survey => survey.check,
-      check => {
-        check is none
-          or (before.people.get(tx.user_id) is some(person) and person.duties.has(:checker))
-      },
+      check => before.is_own_stamp(tx, check?.by, [:checker]),
     )
 
-    kept_by_checker = tx.keeps_rule("only a checker resolves differences", by_checker)
+    kept_by_checker = tx.keeps_rule("a checker resolves differences in their own name", by_checker)
     proved require kept_by_checker
 
     cites_the_last = surveys.all_changes(before.surveys, (id, _, now) => {
@@ -146,5 +152,21 @@ pub State is saved_state.Stored {
 
     kept_history_is_true = tx.keeps_rule("no revision is made up", history_is_true)
     proved require kept_history_is_true
+
+    by_own_hand = surveys.all_changes(before.surveys, (_, was, now) => {
+      survey = now else return true
+      Survey { opened, fieldwork, description, sent_back, withdrawal, .. } = survey
+      (opened == was?.opened or before.is_own_stamp(tx, opened, [:field_crew, :surveyor]))
+        and (fieldwork == was?.fieldwork or before.is_own_stamp(tx, fieldwork?.by, [:field_crew]))
+        and (description == was?.description
+          or before.is_own_stamp(tx, description?.by, [:drafter]))
+        and (sent_back == was?.sent_back
+          or before.is_own_stamp(tx, sent_back?.by, [:checker, :surveyor]))
+        and (withdrawal == was?.withdrawal or before.is_own_stamp(tx, withdrawal?.by, [:surveyor]))
+    })
+
+    kept_by_own_hand =
+      tx.keeps_rule("each step is stamped by its sender, who has the duty", by_own_hand)
+    proved require kept_by_own_hand
   }
 }

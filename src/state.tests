@@ -1,7 +1,7 @@
 // These tests break each rule in `State.rules` on purpose. The routes never do, so nothing else
 // would notice if a rule were weakened or removed.
 import ./loops { loop_of, written }
-import ./survey { Seal, Stamp }
+import ./survey { Seal, SentBack, Withdrawal }
 
 fn stamp(person: Str) -> Stamp { Stamp { person, name: person, at: Moment.epoch() } }
 
@@ -28,8 +28,12 @@ fn checked(parcel: Str, replaces: Text? = none) -> Survey {
 // Returns the name of the rule that `user_id` would break by this edit.
 fn broken_by(user_id: Str, make_edit: fn(edit State)) -> Text? {
   var before = State {}
+  before.people.put("cruz", Person { duties: [:field_crew] })
+  before.people.put("dana", Person { duties: [:drafter] })
   before.people.put("chen", Person { duties: [:checker] })
   before.people.put("sam", Person { duties: [:surveyor], license: "LS 1" })
+  before.save("opened", opened("Lot 4"))
+  before.save("measured", measured("Lot 5"))
   before.save("drafted", drafted("Lot 1"))
   before.save("checked", checked("Lot 2"))
   before.save("uncited", checked("Lot 3"))
@@ -73,10 +77,51 @@ test "a seal can't skip the check, or cover a swap" {
   expect broken_by("sam", state => state.save(id, sealed)) == rule
 }
 
-test "only a checker checks" {
+test "only a checker checks, and in their own name" {
+  rule = "a checker resolves differences in their own name"
   expect broken_by("chen", state => state.save("drafted", checked("Lot 1"))) is none
-  expect broken_by("sam", state => state.save("drafted", checked("Lot 1")))
-    == "only a checker resolves differences"
+  expect broken_by("sam", state => state.save("drafted", checked("Lot 1"))) == rule
+
+  (sender, by) = each(
+    ("sam", stamp("sam")),
+    ("chen", stamp("sam")),
+    ("chen", Stamp { ..stamp("chen"), at: Moment.epoch() - 1h }),
+  )
+
+  expect broken_by(sender, state => state.save("drafted", drafted("Lot 1").checked([], by))) == rule
+}
+
+type Step = open | measure | describe | send_back | withdraw
+
+fn take_step(edit state: State, step: Step, by: Stamp) {
+  match step {
+    :open => state.save("new", Survey("Lot 9", :feet, none, by))
+    :measure => state.save("opened", opened("Lot 4").measured(loop_of(rectangle), 10_000, by))
+    :describe =>
+      state.save("measured", measured("Lot 5").described(written(loop_of(rectangle)), by))
+    :send_back =>
+      state.save("drafted", drafted("Lot 1").returned(SentBack { to: :field, reason: "no", by }))
+    :withdraw => state.save("drafted", drafted("Lot 1").withdrawn(Withdrawal { reason: "no", by }))
+  }
+}
+
+table is_job_of(step: Step, person: Str) -> Bool {
+  :open or :measure                | "cruz" => true
+  :describe                        | "dana" => true
+  :send_back                       | "chen" => true
+  :open or :send_back or :withdraw | "sam"  => true
+  _                                | _      => false
+}
+
+test "each other step is taken by someone with that duty, in their own name" {
+  people = ["cruz", "dana", "chen", "sam", "admin"]
+  (step, sender, named) = (each(Step.all), each(people), each(people))
+  broken = broken_by(sender, state => take_step(edit state, step, stamp(named)))
+  if sender == named and is_job_of(step, sender) {
+    expect broken is none
+  } else {
+    expect broken == "each step is stamped by its sender, who has the duty"
+  }
 }
 
 test "a survey in force gives way only to a sealed one that cites it" {
