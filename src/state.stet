@@ -64,7 +64,7 @@ pub State is saved_state.Stored {
 
   fn rules(before: State, after: State, edit tx: Tx) {
     // A new table won't compile until it's listed here.
-    State { tolerance: _, people, surveys, in_force, revisions } = after
+    State { tolerance, people, surveys, in_force, revisions } = after
 
     by_admin = people.all_changes(before.people, (_, _, _) => tx.role >= admin_role)
     tx.guard_rule("only the admin gives duties", by_admin)
@@ -168,5 +168,43 @@ pub State is saved_state.Stored {
     kept_by_own_hand =
       tx.keeps_rule("each step is stamped by its sender, who has the duty", by_own_hand)
     proved require kept_by_own_hand
+
+    // Otherwise one draft's resolutions could pass for another's with as many differences.
+    check_fixes_draft = surveys.all_changes(before.surveys, (_, was, now) => {
+      survey = now else return true
+      survey.check is none
+        or (survey.description == was?.description and survey.fieldwork == was?.fieldwork)
+    })
+
+    kept_check_fixes_draft =
+      tx.keeps_rule("a loop and its description can't change under a check", check_fixes_draft)
+    proved require kept_check_fixes_draft
+
+    // The unit is what a description was read in, and the citation is what a seal replaces.
+    same_subject = surveys.all_changes(before.surveys, (_, was, now) => {
+      earlier = was else return true
+      now is some(later)
+        and later.parcel == earlier.parcel
+        and later.unit == earlier.unit
+        and later.replaces == earlier.replaces
+    })
+
+    kept_same_subject = tx.keeps_rule("a survey keeps its parcel, unit and citation", same_subject)
+    proved require kept_same_subject
+
+    by_firms_tolerance = surveys.all_changes(before.surveys, (_, was, now) => {
+      work = now?.fieldwork else return true
+      was?.fieldwork == work or work.traverse.closure.tolerance == before.tolerance
+    })
+
+    kept_by_firms_tolerance =
+      tx.keeps_rule("a new loop is judged by the firm's tolerance", by_firms_tolerance)
+    proved require kept_by_firms_tolerance
+
+    set_by_surveyor = tolerance == before.tolerance
+      or (before.people.get(tx.user_id) is some(person) and person.duties.has(:surveyor))
+
+    kept_set_by_surveyor = tx.keeps_rule("only a surveyor sets the tolerance", set_by_surveyor)
+    proved require kept_set_by_surveyor
   }
 }

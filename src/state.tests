@@ -31,6 +31,7 @@ fn broken_by(user_id: Str, make_edit: fn(edit State)) -> Text? {
   before.people.put("cruz", Person { duties: [:field_crew] })
   before.people.put("dana", Person { duties: [:drafter] })
   before.people.put("chen", Person { duties: [:checker] })
+  before.people.put("pat", Person { duties: [:field_crew, :drafter, :checker] })
   before.people.put("sam", Person { duties: [:surveyor], license: "LS 1" })
   before.save("opened", opened("Lot 4"))
   before.save("measured", measured("Lot 5"))
@@ -167,4 +168,27 @@ test "the history has each revision as it was, and nothing else" {
 
   expect broken_by("chen", state => state.revisions.put((key.0, key.1), survey))
     == "no revision is made up"
+}
+
+test "a check can't be of one draft and stored with another" {
+  text = written(loop_of(rectangle)).replace("an iron pin", "a stone")
+  swapped = measured("Lot 1").described(text, stamp("pat")).checked([], stamp("pat"))
+  expect broken_by("pat", state => state.save("drafted", swapped))
+    == "a loop and its description can't change under a check"
+}
+
+test "a step can't rename a parcel, change its unit or add a citation" {
+  other =
+    each(opened("Lot 9"), Survey("Lot 4", :meters, none, stamp("cruz")), opened("Lot 4", "sealed"))
+  next = other.measured(loop_of(rectangle), 10_000, stamp("cruz"))
+  expect broken_by("cruz", state => state.save("opened", next))
+    == "a survey keeps its parcel, unit and citation"
+}
+
+test "the crew can't choose its own tolerance" {
+  lenient = opened("Lot 4").measured(loop_of(rectangle), 100, stamp("cruz"))
+  expect broken_by("cruz", state => state.save("opened", lenient))
+    == "a new loop is judged by the firm's tolerance"
+  expect broken_by("cruz", state => state.tolerance = 100) == "only a surveyor sets the tolerance"
+  expect broken_by("sam", state => state.tolerance = 100) is none
 }
