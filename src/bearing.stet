@@ -44,6 +44,16 @@ pub fn Bearing.azimuth(self) -> Azimuth {
   }
 }
 
+// So no slip in a bearing goes unnoticed. Only a due direction has a second spelling.
+pub proof fn azimuths_tell_bearings_apart(a: Bearing, b: Bearing) {
+  claim (a.azimuth() == b.azimuth())
+    == (a.degrees == b.degrees
+      and a.minutes == b.minutes
+      and a.seconds == b.seconds
+      and (a.pole == b.pole or a.degrees == 90)
+      and (a.side == b.side or (a.degrees == 0 and a.minutes == 0 and a.seconds == 0)))
+}
+
 pub fn Bearing.of_azimuth(azimuth: Azimuth) -> Bearing {
   claim result.azimuth() == azimuth
 

@@ -173,6 +173,18 @@ fn Description.is_resolved_by(self, resolutions: [Resolution]) -> Bool {
 
 // A survey is checked even if it has no differences, since a person has to read its monuments.
 pub fn Survey.checked(self, resolutions: [Resolution], by: Stamp) -> Survey {
+  // Every reason that's stored is one that the checker gave for that difference.
+  claim if succeeds {
+    result.check is some(check) and is_permutation(check.resolutions, resolutions)
+  }
+
+  claim if @stage() is :checking
+      and @description is some(draft)
+      and draft.traverse.passes()
+      and draft.is_resolved_by(resolutions) {
+    succeeds
+  }
+
   if @stage() is not :checking { fail @wrong_stage() }
   draft = @description else panic("it has been described")
   if not draft.traverse.passes() {

@@ -72,6 +72,10 @@ data NewLoop is Json { revision: Int, legs: Legs }
 
 // A loop that fails is saved too, with its findings, and the survey stays in the field.
 fn measure(caller: SignedIn<Text>, request: Request, id: Str, new: NewLoop) -> Response {
+  claim before State.save(_, key, saved) {
+    key == id and saved.fieldwork is some(work) and work.traverse.legs == new.legs
+  }
+
   database.write(request, caller, (state, tx) => {
     by = access.permit(state, tx, :measure)
     survey = survey_at(state, id, new.revision)
@@ -91,6 +95,8 @@ fn describe(caller: SignedIn<Text>, request: Request, id: Str, new: NewDescripti
 data NewCheck is Json { revision: Int, resolutions: List<Resolution> = [] }
 
 fn check(caller: SignedIn<Text>, request: Request, id: Str, new: NewCheck) -> Response {
+  claim before State.save(_, key, saved) { key == id and saved.revision == new.revision + 1 }
+
   database.write(request, caller, (state, tx) => {
     by = access.permit(state, tx, :check)
     save(edit state, id, survey_at(state, id, new.revision).checked(new.resolutions, by))
@@ -114,6 +120,9 @@ fn send_back(caller: SignedIn<Text>, request: Request, id: Str, objection: Objec
 data Signing is Json { revision: Int }
 
 fn seal(caller: SignedIn<Text>, request: Request, id: Str, signing: Signing) -> Response {
+  // With the rules in State, this means that what's sealed is the revision that the surveyor named.
+  claim before State.save(_, key, saved) { key == id and saved.revision == signing.revision + 1 }
+
   database.write(request, caller, (state, tx) => {
     own_seal = access.own_seal(state, tx)
     sealed = survey_at(state, id, signing.revision).sealed(own_seal)
