@@ -1,4 +1,6 @@
 // Finds where a loop crosses itself. Touching itself counts, and so does doubling back.
+part proofs/crossing
+
 import json { Json }
 import ./leg { Leg }
 import ./plane { Point, offset, start }
@@ -9,8 +11,49 @@ pub data Crossing is Json { leg: Int, other_leg: Int }
 // A leg as it lies on the ground.
 data Line { from: Point, to: Point }
 
+// A Point with no limit on its size, for claims.
+spec data Spot { north: Int, east: Int }
+
+spec fn spot(point: Point) -> Spot { Spot { north: point.north, east: point.east } }
+
+// Where the loop is after `count` legs. One that closes ends exactly at its start.
+spec fn corner(legs: [Leg], count: Int, closes: Bool) -> Spot {
+  if count <= 0 or count > legs.size or (closes and count == legs.size) {
+    return Spot { north: 0, east: 0 }
+  }
+
+  walked = legs[..count]
+  Spot { north: walked.sum(leg => offset(leg).north), east: walked.sum(leg => offset(leg).east) }
+}
+
+// How far along each of two lines to go, as a fraction of its length.
+spec data Fractions { first: Int, second: Int, whole: Int }
+
+// Whether going that far from a toward b, and from c toward d, leads to the same point.
+spec fn meet_at(a: Spot, b: Spot, c: Spot, d: Spot, far: Fractions) -> Bool {
+  Fractions { first, second, whole } = far
+  whole > 0
+    and 0 <= first <= whole
+    and 0 <= second <= whole
+    and a.north * whole + (b.north - a.north) * first
+      == c.north * whole + (d.north - c.north) * second
+    and a.east * whole + (b.east - a.east) * first == c.east * whole + (d.east - c.east) * second
+}
+
+// Whether the line from a to b has no point in common with the one from c to d.
+spec fn are_apart(a: Spot, b: Spot, c: Spot, d: Spot) -> Bool {
+  opaque
+  every far: Fractions { not meet_at(a, b, c, d, far) }
+}
+
+spec fn Line.is_apart_from(self, other: Line) -> Bool {
+  are_apart(spot(@from), spot(@to), spot(other.from), spot(other.to))
+}
+
 // Whether `point` is to the left of the line (-1), in line with it (0) or to its right (1).
 fn Line.side_of(self, point: Point) -> Int {
+  claim result == turn(spot(@from), spot(@to), spot(point)).sign()
+
   (ahead, aside) = (@to.minus(@from), point.minus(@from))
   Int((i128(ahead.north) * aside.east - i128(ahead.east) * aside.north).sign())
 }
@@ -23,6 +66,9 @@ fn overlap(a: Int, b: Int, c: Int, d: Int) -> Bool {
 
 // Whether the two have any point in common.
 fn Line.meets(self, other: Line) -> Bool {
+  claim result or @is_apart_from(other)
+
+  proof apart_unless_straddling(spot(@from), spot(@to), spot(other.from), spot(other.to))
   overlap(@from.north, @to.north, other.from.north, other.to.north)
     and overlap(@from.east, @to.east, other.from.east, other.to.east)
     and @is_reached_by(other)
@@ -36,8 +82,18 @@ fn Line.is_doubled_by(self, next: Line) -> Bool {
 // A loop that's within tolerance is taken to end exactly at its start. Otherwise another leg could
 // slip through the small gap there, and a figure of eight would pass.
 fn lines_of(legs: [Leg], closes: Bool) -> List<Line> {
+  claim result.size == legs.size
+  claim every at, line in result {
+    spot(line.from) == corner(legs, at, closes) and spot(line.to) == corner(legs, at + 1, closes)
+  }
+
   var lines = List<Line>(), from = start
   for at, leg in legs {
+    invariant lines.size == at and spot(from) == corner(legs, at, closes)
+    invariant every k, line in lines {
+      spot(line.from) == corner(legs, k, closes) and spot(line.to) == corner(legs, k + 1, closes)
+    }
+
     to = if closes and at == legs.size - 1 { start } else { from.plus(offset(leg)) }
     lines.push(Line { from, to })
     from = to
@@ -49,6 +105,8 @@ fn lines_of(legs: [Leg], closes: Bool) -> List<Line> {
 // Neighbors share a corner, so they clash only if one runs back along the other. That's tested by
 // bearing too, since closing the loop turns its last line a little.
 fn clash(legs: [Leg], lines: [Line], i: Int, j: Int) -> Bool {
+  claim result or j == i + 1 or (i == 0 and j == lines.size - 1) or lines[i].is_apart_from(lines[j])
+
   if j == i + 1 {
     legs[i].bearing.is_opposite(legs[j].bearing) or lines[i].is_doubled_by(lines[j])
   } else if i == 0 and j == lines.size - 1 {
@@ -63,6 +121,14 @@ fn first_clash(legs: [Leg], lines: [Line]) -> Crossing? {
   claim if result is none {
     every j in 1..lines.size {
       every i in 0..j { not clash(legs, lines, i, j) }
+    }
+  }
+
+  claim if result is none {
+    every j in 2..lines.size {
+      every i in 0..j - 1 {
+        (i == 0 and j == lines.size - 1) or lines[i].is_apart_from(lines[j])
+      }
     }
   }
 
@@ -81,4 +147,38 @@ fn first_clash(legs: [Leg], lines: [Line]) -> Crossing? {
 }
 
 // Returns the first crossing that the crew would have walked into.
-pub fn find(legs: [Leg], closes: Bool) -> Crossing? { first_clash(legs, lines_of(legs, closes)) }
+pub fn find(legs: [Leg], closes: Bool) -> Crossing? {
+  // If none is found, legs that aren't neighbors have no point in common.
+  claim if result is none {
+    every j in 2..legs.size {
+      every i in 0..j - 1 {
+        (i == 0 and j == legs.size - 1)
+          or are_apart(
+            corner(legs, i, closes),
+            corner(legs, i + 1, closes),
+            corner(legs, j, closes),
+            corner(legs, j + 1, closes),
+          )
+      }
+    }
+  }
+
+  // And no leg runs back along the one before it, which for the first leg is the last.
+  claim if result is none {
+    every j in 1..legs.size { not legs[j - 1].bearing.is_opposite(legs[j].bearing) }
+  }
+
+  claim if result is none and closes and legs.size > 1 {
+    not legs[0].bearing.is_opposite(legs[legs.size - 1].bearing)
+  }
+
+  lines = lines_of(legs, closes)
+  found = first_clash(legs, lines)
+
+  // Each pair of neighbors was among the pairs searched.
+  prove if found is none {
+    every j in 1..legs.size { not clash(legs, lines, j - 1, j) }
+  }
+
+  found
+}
