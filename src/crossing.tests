@@ -1,3 +1,6 @@
+import random
+import ./bearing { Bearing, full_turn }
+import ./leg { Length }
 import ./loops { leg_of, loop_of, pentagon }
 
 fn crossing_in(text: Str, closes: Bool = true) -> (Int, Int)? {
@@ -25,6 +28,7 @@ test "a loop may not touch itself" {
 test "a loop may not double back, on any bearing" {
   expect crossing_in("N 17-03-59 E 100, S 17-03-59 W 33.333, S 17-03-59 W 66.667") == (1, 2)
   expect crossing_in("N 50, N 50, S 0-0-1 E 100") == (2, 3)
+  expect crossing_in("N 66-54-28 W 437.364, N 66-54-28 W 218.692, S 66-54-32 E 656.048") == (2, 3)
   expect crossing_in("E 100, N 100, W 99.99, N 10, S 110") == (4, 5)
   expect crossing_in("N 100, E 100, S 50, W 99.99, S 50") == (1, 5)
 }
@@ -85,4 +89,145 @@ test "every closed walk of ten steps crosses just when it revisits a corner" {
     legs = List.filled_by(10, at => steps[(n >> (2 * at)) & 3])
     expect (find(legs, true) is none) == (seen.size == 10)
   }
+}
+
+// The next model works in floats, on the map, and shares nothing with the code.
+data Place { north: F64, east: F64 }
+
+fn Place.to(self, other: Place) -> Place {
+  Place { north: other.north - @north, east: other.east - @east }
+}
+
+fn Place.cross(self, other: Place) -> F64 { @north * other.east - @east * other.north }
+
+fn Place.after(self, azimuth: Int, distance: F64) -> Place {
+  angle = (F64(azimuth) / 3600.0).to_radians()
+  Place { north: @north + distance * angle.cos(), east: @east + distance * angle.sin() }
+}
+
+const origin = Place { north: 0.0, east: 0.0 }
+
+fn whole(x: F64) -> Int { x.round().to_int() else panic("it's a number") }
+
+// What a crew would measure from one place to the other.
+fn sighted(from: Place, to: Place) -> Leg {
+  way = from.to(to)
+  seconds = whole(way.east.atan2(way.north).to_degrees() * 3600.0)
+  Leg {
+    bearing: Bearing.of_azimuth(seconds.floor_mod(full_turn)),
+    distance: Length.units(max(whole(way.north.hypot(way.east) * 1000.0), 1)),
+  }
+}
+
+// Three to eight corners, each within 0.02 of a point of a slanted grid. So corners often come very
+// near to other legs, and to the gap that the loop leaves at its start.
+fn drawn_loop(edit rng: random.Rng) -> List<Leg> {
+  (up, across) = (rng.below(full_turn), rng.between(20 * 3600, 160 * 3600))
+  var places = List<Place>()
+  for n in rng.sample(List.filled_by(16, n => n), rng.between(3, 8)) {
+    on_grid = origin.after(up, F64(n % 4) * 100.0).after(up + across, F64(n / 4) * 130.0)
+    places.push(on_grid.after(rng.below(full_turn), rng.float() * 0.02))
+  }
+
+  places.push(places[0].after(rng.below(full_turn), rng.float() * 0.02))
+  List.filled_by(places.size - 1, at => sighted(places[at], places[at + 1]))
+}
+
+type Verdict = clear | crosses(Int, Int) | too_close_to_call
+
+// Solves for where each two lines meet, as a fraction of the way along each.
+fn plotted(legs: [Leg], closes: Bool) -> Verdict {
+  var places: List<Place> = [origin]
+  for at, leg in legs {
+    places.push(places[at].after(leg.bearing.azimuth(), F64(leg.distance.units) / 1000.0))
+  }
+
+  if closes { places[legs.size] = origin }
+  for j in 1..legs.size {
+    for i in 0..j {
+      (u, v) = (places[i].to(places[i + 1]), places[j].to(places[j + 1]))
+
+      // The code's nine-place sines move a corner by a few millionths at most.
+      doubt = 1e-5 * (u.north.hypot(u.east) + v.north.hypot(v.east)) / u.cross(v).abs()
+      if j == i + 1 or (i == 0 and j == legs.size - 1) {
+        is_reversed = (legs[i].bearing.azimuth() - legs[j].bearing.azimuth()).abs() == 180 * 3600
+        if is_reversed and (j == i + 1 or closes) { return :crosses(i + 1, j + 1) }
+
+        // Drawn to the start, the last leg may lie along the one before, whatever its bearing.
+        if doubt >= 1.0 and u.north * v.north + u.east * v.east < 0.0 { return :too_close_to_call }
+        continue
+      }
+
+      w = places[i].to(places[j])
+      (s, t) = (w.cross(v) / u.cross(v), w.cross(u) / u.cross(v))
+      inside = min(min(s, 1.0 - s), min(t, 1.0 - t))
+      if inside.abs() <= doubt { return :too_close_to_call }
+      if inside > 0.0 { return :crosses(i + 1, j + 1) }
+    }
+  }
+
+  :clear
+}
+
+test "oblique loops with a small miss cross just where a plot of them does" (seed: u64) {
+  var rng = random.new(seed), clear = 0, crossed = 0
+  for _ in 0..200 {
+    legs = drawn_loop(edit rng)
+    for closes in [true, false] {
+      found = find(legs, closes)
+      match plotted(legs, closes) {
+        :clear => {
+          expect found is none
+          clear += 1
+        }
+        :crosses(leg, other_leg) => {
+          expect found == Crossing { leg, other_leg }
+          crossed += 1
+        }
+        :too_close_to_call => {}
+      }
+    }
+  }
+
+  expect clear >= 50 and crossed >= 50 and clear + crossed >= 380
+}
+
+// A plot can't tell a touch from a near miss, so this one counts steps on a slanted grid.
+test "a walk on any two bearings crosses just when it revisits a corner" (seed: u64) {
+  var rng = random.new(seed), clear = 0
+  for _ in 0..100 {
+    up = rng.below(full_turn)
+    azimuths = [up, up + rng.between(3600, 179 * 3600)]
+    lengths = [rng.between(10_000, 500_000), rng.between(10_000, 500_000)]
+
+    // Moves 0 and 1 go along the two bearings, and 2 and 3 undo them. It starts as a parallelogram.
+    out = List.filled(rng.between(1, 3), 0) + List.filled(rng.between(1, 3), 1)
+    var moves = out + out.map(move => move + 2)
+    for _ in 0..rng.below(5) { moves.swap(rng.below(moves.size), rng.below(moves.size)) }
+
+    var legs = List<Leg>(), seen = List<(Int, Int)>(), here = [0, 0]
+    for move in moves {
+      here[move % 2] += if move < 2 { 1 } else { -1 }
+      seen.push_unique((here[0], here[1]))
+      azimuth = (azimuths[move % 2] + move / 2 * 180 * 3600) % full_turn
+      legs.push(Leg {
+        bearing: Bearing.of_azimuth(azimuth),
+        distance: Length.units(lengths[move % 2]),
+      })
+    }
+
+    // The last leg is a little off, so the loop misses its start.
+    last = legs[legs.size - 1]
+    legs[legs.size - 1] = Leg {
+      bearing: Bearing.of_azimuth(
+        (last.bearing.azimuth() + rng.between(-2, 2)).floor_mod(full_turn)
+      ),
+      distance: last.distance + Length.units(rng.between(-5, 5)),
+    }
+
+    expect (find(legs, true) is none) == (seen.size == moves.size)
+    if seen.size == moves.size { clear += 1 }
+  }
+
+  expect 0 < clear < 100
 }
