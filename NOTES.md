@@ -33,8 +33,9 @@ The spec is silent on these. Each says what the service does until the owner dec
   shows as many differences.
 - A second of arc, or a thousandth of a unit, is a difference. N 90°00'00" E and S 90°00'00" E aren't.
 - Monuments aren't compared with anything, so even a survey with no differences needs a check.
-- A course's monument can't have the word "thence" or a bearing in it. The first monument may have
-  a bearing, as a tie to another.
+- A course's monument can't have the word "thence" or a bearing in it, even one that a course
+  couldn't have, such as N 5°30' E. The first monument may have a bearing, as a tie to another. A
+  direction in words alone, such as "northerly", is left for the checker to notice.
 - Sending a survey back clears its description and its check, and to the field also its loop. They
   stay in its past revisions.
 - Parcel names that differ only in case or spacing are the same parcel.

@@ -96,7 +96,33 @@ fn scan_unit(edit scanner: Scanner, unit: Unit) -> Bool {
 fn is_monument(words: Str) -> Bool {
   not words.is_empty()
     and not mentions(words, "thence")
-    and not occurs(words, scanner => bearing.scan(edit scanner) is not none)
+    and not occurs(words, scanner => looks_like_bearing(edit scanner))
+}
+
+const figures = ascii_set("0123456789.")
+const letters = ascii_set_where(c => c.is_letter())
+const angle_marks = "°º'’′\"”\u{2033}-–:,."
+
+const angle_words: List<Str> =
+  "d deg degree degrees m min minute minutes s sec second seconds".words().list()
+
+// This is looser than `bearing.scan`, since a reader would also follow N 5°30' E or N. 5 30 00.5 E.
+fn looks_like_bearing(edit scanner: Scanner) -> Bool {
+  if not scanner.accept_any(["north", "n", "south", "s"]) { return false }
+  _ = scanner.accept(".")
+  for _ in 0..3 {
+    if scanner.run_of(figures).is_empty() { return false }
+    var word = word_after_marks(edit scanner)
+    if angle_words.has(word) { word = word_after_marks(edit scanner) }
+    if not word.is_empty() { return word is "east" | "e" | "west" | "w" }
+  }
+
+  false
+}
+
+fn word_after_marks(edit scanner: Scanner) -> Text {
+  scanner.skip_where(c => angle_marks.chars.has(c))
+  scanner.run_of(letters).lower_ascii()
 }
 
 fn mentions(text: Str, phrase: Str) -> Bool { occurs(text, scanner => scanner.accept(phrase)) }

@@ -1,3 +1,5 @@
+import random
+import unicode
 import ./loops { loop_of, written }
 
 const triangle = """
@@ -41,6 +43,100 @@ test "a course can't hide in a monument" {
   expect problem_with("corner;", "corner") == (:beginning, none)
   expect problem_with("fence;", "fence") == (:monument, 1)
   expect problem_with("fence;", "fence, and on N 5-0-0 E 20 feet;") == (:monument, 1)
+}
+
+// Whether the triangle is read with these words as its first course's monument.
+fn takes_monument(words: Str) -> Bool {
+  problem = problem_with(`a 1/2" rod at the north end of a fence`, words) else return true
+  expect problem == (:monument, 1)
+  false
+}
+
+// Each of these could be in an honest monument, and no run of them is a course.
+const monument_words = """
+  a|pin|stone,|(found)|5/8"|No. 12|LS 4711|north|East|N|s|W.|North 5th Street|the N 1/2|E 1/4
+  T2N R3E|20 feet|whence|thenceforth|Athence|point|beginning|Peña's|é|石
+  """
+
+const word_ends = ascii_set("|\n")
+const gaps: List<Text> = [" ", "  ", "\n", "\r\n", "\t", "\u{a0}", "\u{2009}", "\u{3000}"]
+
+fn pick(edit rng: random.Rng, choices: [Text]) -> Text {
+  rng.choice(choices) else panic("there's a choice")
+}
+
+fn honest_words(edit rng: random.Rng) -> Text {
+  choices: List<Text> = monument_words.split_in(word_ends).map(word => "{word}")
+  var words = ""
+  for _ in 0..=rng.below(6) { words += pick(edit rng, choices) + pick(edit rng, gaps) }
+
+  words
+}
+
+fn in_any_case(edit rng: random.Rng, text: Str) -> Text {
+  var mixed = ""
+  for c in text.chars {
+    mixed.push_char(if rng.chance(0.5) { unicode.upper_char(c) } else { c })
+  }
+
+  mixed
+}
+
+// Puts `phrase` among honest words, with a space or a mark on each side.
+fn buried(edit rng: random.Rng, phrase: Str) -> Text {
+  edges = gaps + [",", ".", "(", ")", "-", "—", "“"]
+  before = honest_words(edit rng) + pick(edit rng, edges)
+  before + in_any_case(edit rng, phrase) + pick(edit rng, edges) + honest_words(edit rng)
+}
+
+// A bearing as a drafter might write it, whether or not a course could have it that way.
+fn any_spelling(edit rng: random.Rng) -> Text {
+  marks: List<List<Text>> = [
+    ["°", "º", "-", "–", ":", " ", "d", " deg.", " degree", " degrees", " degrees,"],
+    ["'", "’", "′", "-", "–", ":", " ", "m", " min.", " minute", " minutes"],
+    [`"`, "”", "\u{2033}", "''", "", "s ", " sec.", " second", " seconds"],
+  ]
+
+  var text = pick(edit rng, ["n", "s", "n.", "s.", "north", "south"])
+  parts = rng.between(1, 3)
+  for part in 0..parts {
+    text += pick(edit rng, gaps + [""]) + rng.below(60).zero_pad(rng.between(1, 3))
+    if part == parts - 1 and rng.chance(0.2) { text += ".5" }
+    text += pick(edit rng, marks[part])
+  }
+
+  // Only a letter needs a space after it.
+  touches = not text[text.size - 1].is_letter() and rng.chance(0.3)
+  text
+    + (if touches { "" } else { pick(edit rng, gaps) })
+    + pick(edit rng, ["e", "w", "east", "west"])
+}
+
+test "a monument may be in any honest words" (seed: u64) {
+  var rng = random.new(seed)
+  for _ in 0..20 { expect takes_monument(honest_words(edit rng)) }
+}
+
+test "no monument has 'thence' or a bearing in it, however that's written" (seed: u64) {
+  var rng = random.new(seed)
+  for _ in 0..20 {
+    expect not takes_monument(buried(edit rng, "thence"))
+    bearing = any_spelling(edit rng)
+    expect not takes_monument(buried(edit rng, bearing))
+  }
+}
+
+test "a bearing that no course could have can't hide in a monument either" {
+  bearing =
+    each("N 5°30′ E", "N. 5-00-00 E.", "N 5-00-00.5 E", "N 5 00 00 E", "South 5 degrees West")
+  expect not takes_monument("a pin, and on {bearing} 20 feet")
+}
+
+test "no monument turns a course into the last, or hides one in the opening" (seed: u64) {
+  var rng = random.new(seed)
+  gap = pick(edit rng, gaps)
+  expect problem_with("a fence", buried(edit rng, "point{gap}of{gap}beginning")) == (:early_end, 1)
+  expect problem_with("an iron pin", buried(edit rng, "thence")) == (:beginning, none)
 }
 
 test "a description has 3 to 1,000 courses" {

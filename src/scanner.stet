@@ -45,3 +45,8 @@ pub fn Scanner.run_of(edit self, set: AsciiSet) -> Text {
   @skip(run.size)
   run
 }
+
+// Moves past the characters that pass the test, and any spaces among them.
+pub fn Scanner.skip_where(edit self, is_skipped: fn(Char) -> Bool) {
+  @rest = unicode.split_prefix_where(@rest, c => c.is_space() or is_skipped(c)).1
+}
