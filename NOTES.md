@@ -38,6 +38,8 @@ The spec is silent on these. Each says what the service does until the owner dec
   direction in words alone, such as "northerly", is left for the checker to notice.
 - Sending a survey back clears its description and its check, and to the field also its loop. They
   stay in its past revisions.
+- A description can't have an invisible character, such as a zero-width space or a soft hyphen. Nor
+  can the name in a survey that cites no other.
 - Parcel names that differ only in case or spacing are the same parcel.
 - Several surveys of a parcel may be under way. The first to be sealed wins, and the others can
   then never be sealed, since a citation can't be edited.

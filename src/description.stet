@@ -4,12 +4,13 @@
 //     thence N 00°00'00" E, 100.00 feet to a stone;
 //     thence South 45 degrees 00 minutes 00 seconds East, a distance of 141.42 feet;
 //     thence S 90-00-00 W 100 feet to the point of beginning.
+import unicode
 import ./bearing
 import ./leg { Distance, Leg, Legs, Length, Unit }
 import ./scanner { Scanner }
 
 pub table Problem  | advice: Literal {
-  hidden_character | "it has a control character, or one that changes how text is shown"
+  hidden_character | "it has an invisible character, or one that changes how text is shown"
   beginning        | "it must open with 'Beginning at', a monument and a semicolon"
   thence           | "it must start with 'thence'"
   bearing          | "it needs a bearing in whole seconds, such as N 45-30-15 E"
@@ -27,9 +28,7 @@ pub data Unreadable { problem: Problem, course: Int? = none }
 const ending = "point of beginning"
 
 pub fn parse(text: Str, unit: Unit) -> Legs {
-  if text.chars.any(c => c.is_unsafe_to_print() and not c.is_space()) {
-    fail Unreadable { problem: :hidden_character }
-  }
+  if text.chars.any(c => is_hidden(c)) { fail Unreadable { problem: :hidden_character } }
 
   clauses = text.split(';').list()
   if not is_opening(clauses[0]) { fail Unreadable { problem: :beginning } }
@@ -44,6 +43,11 @@ pub fn parse(text: Str, unit: Unit) -> Legs {
   }
 
   Legs.of(courses) else fail Unreadable { problem: :size }
+}
+
+// A reader would see "thence" in a word that has one of these inside it, and the parser wouldn't.
+fn is_hidden(c: Char) -> Bool {
+  (c.is_unsafe_to_print() and not c.is_space()) or unicode.is_default_ignorable(c)
 }
 
 // The first monument may be tied to another by a bearing, which is no part of the boundary.

@@ -139,6 +139,12 @@ test "no monument turns a course into the last, or hides one in the opening" (se
   expect problem_with("an iron pin", buried(edit rng, "thence")) == (:beginning, none)
 }
 
+test "a character that can't be seen doesn't hide a course" {
+  unseen = each("\u{ad}", "\u{34f}", "\u{200b}", "\u{200d}", "\u{2060}", "\u{fe0f}", "\u{feff}")
+  expect problem_with("a fence", "a fence, the{unseen}nce N{unseen} 5-0-0 E 20 feet")
+    == (:hidden_character, none)
+}
+
 test "a description has 3 to 1,000 courses" {
   legs = List.filled(1_001, loop_of("N 1, N 1, N 1")[0])
   expect parse(written(legs[..1_000]), :feet).size == 1_000

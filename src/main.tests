@@ -340,6 +340,18 @@ test "a sealed survey is replaced only by a new one that cites it" with scenario
   })
 }
 
+test "a character that can't be seen doesn't make a second parcel of the same name" with scenarios {
+  with_server(() => {
+    firm = hire_firm()
+    first = seal(firm.surveyor, firm.checked())
+    for name in ["Lot\u{200b} 7", "\u{feff}Lot 7", "Lo\u{ad}t 7", "Lot 7\u{fe0f}", "\u{2060}"] {
+      uncited = json.object().put("parcel", name).put("unit", "feet").finish()
+      expect firm.crew.post("/surveys", uncited).status() == 400
+      expect is_refused(firm.crew.post("/surveys", replacing(first, name)), 409, "bad_citation")
+    }
+  })
+}
+
 test "of two surveys that are sealed at once for the same place, one is refused" with scenarios {
   with_server(() => {
     firm = hire_firm()

@@ -1,6 +1,7 @@
 // The routes that take a survey from the field to its seal.
 import error
 import json { Json }
+import unicode
 import server/http { Request, Response, SignedIn }
 import server/verbs { Verbs }
 import ./access
@@ -28,12 +29,22 @@ data NewSurvey is Json { parcel: Parcel, unit: Unit, replaces: Text? }
 fn open(caller: SignedIn<Text>, request: Request, new: NewSurvey) -> Response {
   database.write(request, caller, (state, tx) => {
     survey = Survey(new.parcel, new.unit, new.replaces, access.permit(state, tx, :open))
+    check_name(new)
     check_citation(state, survey)
     id = tx.new_id()
     if state.surveys.has(id) { panic("a new id is in use") }
     state.save(id, survey)
     http.json_of(201, records.view(state, id, survey))
   })
+}
+
+// A name with an invisible character would look like another parcel's, and not have to cite it.
+// This isn't in Parcel's type, so that a survey that has such a name can still be read and
+// replaced.
+fn check_name(new: NewSurvey) {
+  if new.replaces is none and new.parcel.chars.any(c => unicode.is_default_ignorable(c)) {
+    fail error.bad_request("the parcel's name has an invisible character")
+  }
 }
 
 // This is tested again at the seal, since another survey of the parcel may be sealed in between.
