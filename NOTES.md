@@ -40,7 +40,8 @@ The spec is silent on these. Each says what the service does until the owner dec
   stay in its past revisions.
 - A description can't have an invisible character, such as a zero-width space or a soft hyphen. Nor
   can the name in a survey that cites no other.
-- Parcel names that differ only in case or spacing are the same parcel.
+- Parcel names that differ only in case or spacing are the same parcel. But a space that's left out
+  altogether makes another name, since Lot 1 2 isn't Lot 12.
 - Several surveys of a parcel may be under way. The first to be sealed wins, and the others can
   then never be sealed, since a citation can't be edited.
 - The admin isn't a surveyor unless given that duty, but can give it to anyone, themselves included.
