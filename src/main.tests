@@ -1,12 +1,13 @@
 // These tests run the real server on a simulated network, disk and clock.
 import json
+import random
 import tasks
 import server/access_test { Customer }
 import server/request_search
-import server/scenarios { anonymous, power_loss, start }
+import server/scenarios { Reply, TestClient, anonymous, power_loss, start }
 import ./firm {
-  admin_settings, approve, crew_duties, describe, step, drafter_duties, hire, hire_firm, is_refused,
-  log_in, lot_7, measure, reload, withdraw, replacing, seal, send_back,
+  Firm, admin_settings, approve, crew_duties, describe, step, drafter_duties, hire, hire_firm,
+  is_refused, log_in, lot_7, measure, reload, withdraw, replacing, seal, send_back,
 }
 
 fn with_server(scene: fn()) { scenarios.run(main, settings: admin_settings, scene) }
@@ -400,6 +401,126 @@ test "surveys are listed by stage and by parcel, a page at a time" with scenario
 
     next = firm.drafter.get("/surveys?limit=3").text_at("next")
     expect firm.drafter.get("/surveys?from={next}").text_at("surveys.0.id") == other.text_at("id")
+  })
+}
+
+type Move = measure | miss | describe | approve | to_drafter | to_field | seal | withdraw
+
+// The stage that each move leads to, if it's allowed.
+table stage_after(stage: Str, move: Move) -> Str? {
+  "field"                               | :measure             => "drafting"
+  "field"                               | :miss                => "field"
+  "drafting" or "checking"              | :describe            => "checking"
+  "checking"                            | :approve             => "sealing"
+  "checking" or "sealing"               | :to_drafter          => "drafting"
+  "drafting" or "checking" or "sealing" | :to_field            => "field"
+  "sealing"                             | :seal                => "sealed"
+  "field" or "drafting" or "checking" or "sealing" | :withdraw => "withdrawn"
+  _                                     | _                    => none
+}
+
+table onward(stage: Str) -> Move {
+  "field"    => :measure
+  "drafting" => :describe
+  "checking" => :approve
+  _          => :seal
+}
+
+const oblique = "N 17-03-59 E 100, S 72-56-01 E 50, S 17-03-59 W 100, N 72-56-01 W 50"
+
+fn make_move(firm: Firm, move: Move, survey: Reply) -> Reply {
+  match move {
+    :measure => measure(firm.crew, survey, oblique)
+    :miss => measure(firm.crew, survey, "N 110, E 50, S 100, W 50")
+    :describe => describe(firm.drafter, survey, oblique)
+    :approve => approve(firm.checker, survey)
+    :to_drafter => send_back(firm.checker, survey, "drafter")
+    :to_field => send_back(firm.surveyor, survey, "field")
+    :seal => seal(firm.surveyor, survey)
+    :withdraw => withdraw(firm.surveyor, survey)
+  }
+}
+
+// `replies` has the one that acknowledged each revision. Surveys are named by their place in a
+// list.
+data ModelSurvey { replies: List<Reply>, stage: Text, cites: Int?, replaced_by: Int? = none }
+
+fn expect_history(client: TestClient, model: [ModelSurvey]) {
+  for survey in model {
+    link: Text = match survey.replaced_by {
+      some(at) => "\"replaced_by\":{model[at].replies[0].json_at("id")},"
+      none => ""
+    }
+
+    path = "/surveys/{survey.replies[0].text_at("id")}"
+    for at, reply in survey.replies {
+      expect client.get("{path}/revisions/{at + 1}").body
+        == reply.body.replace_first(`"parcel":`, "{link}\"parcel\":")
+    }
+
+    count = survey.replies.size
+    expect client.get(path).body == client.get("{path}/revisions/{count}").body
+    expect client.get("{path}/revisions/{count + 1}").status() == 404
+  }
+}
+
+test "rival surveys of a parcel agree with a model, and keep every revision" (seed: u8)
+    with scenarios {
+  set_time_limit(120s)
+  with_server(() => {
+    firm = hire_firm()
+    var rng = random.new(seed), model = List<ModelSurvey>(), in_force: Int? = none
+    for turn in 0..60 {
+      if turn % 8 == 0 {
+        opening: Text = if in_force is some(at) { replacing(model[at].replies[0]) } else { lot_7 }
+        opened = firm.crew.post("/surveys", opening)
+        model.push(ModelSurvey { replies: [opened], stage: "field", cites: in_force })
+        continue
+      }
+
+      // Most moves are the next step of a recent survey, so that some get sealed.
+      at = model.size - 1 - rng.below(if rng.chance(0.8) { min(model.size, 2) } else { model.size })
+      ModelSurvey { replies, stage, cites, .. } = model[at]
+      move = if rng.chance(0.7) { onward(stage) } else { Move.all[rng.below(Move.all.size)] }
+      seen = if rng.chance(0.1) { rng.below(replies.size) } else { replies.size - 1 }
+      reply = make_move(firm, move, replies[seen])
+      if seen < replies.size - 1 {
+        expect is_refused(reply, 409, "out_of_date")
+      } else if stage_after(stage, move) is some(next) {
+        if move is :seal and cites != in_force {
+          expect is_refused(reply, 409, if cites is none { "must_cite" } else { "bad_citation" })
+          continue
+        }
+
+        expect reply.status() == 200 and reply.text_at("stage") == next
+        if move is :seal {
+          if cites is some(cited) { model[cited].replaced_by = at }
+          in_force = at
+        }
+
+        model[at].stage = next
+        model[at].replies.push(reply)
+      } else {
+        expect is_refused(reply, 409, "wrong_stage")
+      }
+    }
+
+    power_loss()
+    start([])
+    expect_history(firm.drafter, model)
+  })
+}
+
+test "every part of a bearing comes back from the disk as it was sent" with scenarios {
+  with_server(() => {
+    firm = hire_firm()
+    legs = "N 17-03-59 E 10, S 89-59-01 E 20, S 0-0-1 W 30, N 90-0-0 W 40, N 0-0-0 W 50"
+    sent = measure(firm.crew, firm.crew.post("/surveys", lot_7), legs)
+    power_loss()
+    start([])
+    kept = reload(firm.crew, sent)
+    expect List.filled_by(5, at => kept.text_at("fieldwork.traverse.legs.{at}.bearing"))
+      == [`N 17°03'59" E`, `S 89°59'01" E`, `S 00°00'01" W`, `N 90°00'00" W`, `N 00°00'00" W`]
   })
 }
 

@@ -140,6 +140,14 @@ test "a survey in force gives way only to a sealed one that cites it" {
   expect broken_by("sam", state => state.in_force.put("lot 1", "sealed")) == stays
 }
 
+test "the store has room for only one sealed replacement of a survey" {
+  citing = checked("Lot 3", "sealed")
+  var state = State {}
+  state.save("first", citing.sealed(seal_of("sam")))
+  expect not state.surveys.has_conflict("second", citing)
+  expect state.surveys.has_conflict("second", citing.sealed(seal_of("sam")))
+}
+
 test "a survey can't change behind its revision" {
   expect broken_by("dana", state => state.surveys.put("drafted", drafted("Lot 9")))
     == "each change to a survey is a new revision"
