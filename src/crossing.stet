@@ -180,5 +180,11 @@ pub fn find(legs: [Leg], closes: Bool) -> Crossing? {
     every j in 1..legs.size { not clash(legs, lines, j - 1, j) }
   }
 
+  // So were the first and the last, which meet at the start.
+  prove if found is none and closes and legs.size > 1 {
+    last = legs.size - 1
+    not clash(legs, lines, 0, last) and spot(lines[last].to) == spot(lines[0].from)
+  }
+
   found
 }
