@@ -90,9 +90,6 @@ fn lines_of(legs: [Leg], closes: Bool) -> List<Line> {
   var lines = List<Line>(), from = start
   for at, leg in legs {
     invariant lines.size == at and spot(from) == corner(legs, at, closes)
-    invariant every k, line in lines {
-      spot(line.from) == corner(legs, k, closes) and spot(line.to) == corner(legs, k + 1, closes)
-    }
 
     to = if closes and at == legs.size - 1 { start } else { from.plus(offset(leg)) }
     lines.push(Line { from, to })

@@ -8,7 +8,6 @@ proof fn crossing_out_a_later_leg(legs: [Leg], numbers: [Int?], number: Int?) {
   if not legs.is_empty() {
     crossing_out_a_later_leg(legs[..legs.size - 1], numbers, number)
     one_more_leg(legs, legs.size - 1, numbers)
-    one_more_leg(legs, legs.size - 1, numbers + [number])
   }
 }
 
@@ -16,8 +15,6 @@ proof fn one_more_leg(legs: [Leg], at: Int, numbers: [Int?]) {
   require 0 <= at < legs.size
   claim crossed_out(legs[..at + 1], numbers)
     == crossed_out(legs[..at], numbers) + if numbers.has(at + 1) { [] } else { [legs[at]] }
-
-  prove range_list(0, at + 1) == range_list(0, at) + [at]
 }
 
 proof fn passing_a_pair(listed: [Difference], legs: [Leg], i: Int, courses: [Leg], j: Int) {

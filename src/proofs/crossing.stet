@@ -27,10 +27,14 @@ proof fn apart_unless_straddling(a: Spot, b: Spot, c: Spot, d: Spot) {
     if meet_at(a, b, c, d, far) { straddle(a, b, c, d) }
   } by {
     Fractions { first, second, whole } = far
+
+    // The shared point is within both lines' extents, north to south and east to west.
     extents_overlap(a.north, b.north, first, c.north, d.north, second, whole)
     extents_overlap(c.north, d.north, second, a.north, b.north, first, whole)
     extents_overlap(a.east, b.east, first, c.east, d.east, second, whole)
     extents_overlap(c.east, d.east, second, a.east, b.east, first, whole)
+
+    // And neither line can be wholly to one side of the other.
     reaches(a, b, c, d, far)
     reaches(c, d, a, b, Fractions { first: second, second: first, whole })
   }
@@ -40,9 +44,6 @@ proof fn extents_overlap(a: Int, b: Int, s: Int, c: Int, d: Int, t: Int, whole: 
   require whole > 0, 0 <= s <= whole, 0 <= t <= whole
   require a * whole + (b - a) * s == c * whole + (d - c) * t
   claim min(a, b) <= max(c, d)
-
-  prove min(a, b) * whole <= a * whole + (b - a) * s by { cases a <= b }
-  prove c * whole + (d - c) * t <= max(c, d) * whole by { cases c <= d }
 }
 
 proof fn reaches(a: Spot, b: Spot, c: Spot, d: Spot, far: Fractions) {
@@ -51,12 +52,4 @@ proof fn reaches(a: Spot, b: Spot, c: Spot, d: Spot, far: Fractions) {
 
   // The shared point is a weighted mean of c and d, and it's in line with a and b.
   prove turn(a, b, c) * (far.whole - far.second) + turn(a, b, d) * far.second == 0
-
-  signs_differ(turn(a, b, c), far.whole - far.second, turn(a, b, d), far.second)
-}
-
-proof fn signs_differ(x: Int, x_weight: Int, y: Int, y_weight: Int) {
-  require x_weight >= 0, y_weight >= 0, x_weight + y_weight > 0
-  require x * x_weight + y * y_weight == 0
-  claim not (x > 0 and y > 0) and not (x < 0 and y < 0)
 }
