@@ -132,6 +132,22 @@ test "a bearing that no course could have can't hide in a monument either" {
   expect not takes_monument("a pin, and on {bearing} 20 feet")
 }
 
+test "a bearing with another keyboard's marks can't hide in a monument" {
+  bearing = each(
+    `N 05˚30'00" E`,
+    "N 05°30‘00“ E",
+    `N 05%%d30'00" E`,
+    "N 5—30—00 E",
+    "N-5-30-00-E",
+    "N05d30m00sE",
+    "N 5 1/2° E",
+    "N 1/2° E",
+    "North, 5 degrees and 30 minutes East",
+  )
+
+  expect not takes_monument("a pin, and on {bearing} 20 feet to a stone")
+}
+
 test "no monument turns a course into the last, or hides one in the opening" (seed: u64) {
   var rng = random.new(seed)
   gap = pick(edit rng, gaps)
