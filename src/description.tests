@@ -126,6 +126,35 @@ test "no monument has 'thence' or a bearing in it, however that's written" (seed
   }
 }
 
+test "no punctuation, symbol or accent in Unicode hides a bearing" {
+  for code in 0..0x3100 {
+    mark = Char.of(u32(code)) else continue
+    is_mark = unicode.is_punctuation_or_symbol(mark)
+      or unicode.category(mark) is :modifier_letter | :nonspacing_mark | :other_number
+
+    if not is_mark { continue }
+    for bearing in ["N 5{mark} E", "N 5°30{mark}00{mark} E", "S{mark}5{mark}30{mark}00{mark}W"] {
+      expect problem_with("a fence", "a fence, and on {bearing} 20 feet") is not none
+    }
+  }
+}
+
+test "an offset, a coordinate or a part of a section isn't taken for a bearing" {
+  expect takes_monument(
+    each(
+      "a pin found 0.2' N, 0.3' E of the corner",
+      `a pin 10' north & 5'6" east of a post`,
+      "a pin 5 m south, 3 m west of the barn",
+      "a disk at N: 1,234,567.89, E: 2,345,678.12",
+      "a disk (N=5000.00 E=2000.00)",
+      "the corner of the N 1/2, E 1/4",
+      "the line between the N 1/2 and E 1/4",
+      "the corner of the N/2 E/2",
+      "the corner of the N½ SE¼",
+    )
+  )
+}
+
 test "a bearing that no course could have can't hide in a monument either" {
   bearing =
     each("N 5°30′ E", "N. 5-00-00 E.", "N 5-00-00.5 E", "N 5 00 00 E", "South 5 degrees West")
