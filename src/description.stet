@@ -16,7 +16,7 @@ pub table Problem  | advice: Literal {
   bearing          | "it needs a bearing in whole seconds, such as N 45-30-15 E"
   distance         | "it needs a distance above 0 and up to 1,000,000, to at most three places"
   unit             | "its distance must be in the survey's unit"
-  monument         | "only 'to' and a monument may follow the distance, and then a semicolon"
+  monument         | "only 'to' and a monument, with no bearing or 'thence', may follow the unit"
   early_end        | "only the last course may mention the point of beginning"
   no_end           | "the last course must end with 'to the point of beginning'"
   size             | "it must have 3 to 1,000 courses, at most 1,000,000 long in all"
@@ -80,12 +80,15 @@ fn parse_course(clause: Str, unit: Unit, is_last: Bool) -> Leg {
 
 const number_characters = ascii_set("0123456789,.")
 
-// Commas have to separate thousands, so that 100,5 isn't taken for 1005.
 fn scan_distance(edit scanner: Scanner) -> Distance? {
-  written = scanner.run_of(number_characters)
-  plain = written.replace(",", "")
-  if written != plain and written != plain.with_commas() { return none }
+  plain = try without_commas(scanner.run_of(number_characters))
   Distance.of(try Length.read(plain))
+}
+
+// Commas have to separate thousands, so that 100,5 isn't taken for 1005.
+fn without_commas(written: Str) -> Text? {
+  plain = written.replace(",", "")
+  if written == plain or written == plain.with_commas() { plain } else { none }
 }
 
 fn scan_unit(edit scanner: Scanner, unit: Unit) -> Bool {
@@ -103,30 +106,63 @@ fn is_monument(words: Str) -> Bool {
     and not occurs(words, scanner => looks_like_bearing(edit scanner))
 }
 
-const figures = ascii_set("0123456789.")
+const figures = ascii_set("0123456789,./")
+const number_ends = ascii_set(",./")
 const letters = ascii_set_where(c => c.is_letter())
-const angle_marks = "°º'’′\"”\u{2033}-–:,."
 
 const angle_words: List<Str> =
-  "d deg degree degrees m min minute minutes s sec second seconds".words().list()
+  "o d deg degs degree degrees min mins minute minutes sec secs second seconds".words().list()
 
-// This is looser than `bearing.scan`, since a reader would also follow N 5°30' E or N. 5 30 00.5 E.
+// An angle may have these between its numbers, but so may a list of lengths or of fractions.
+const neutral_marks = ",./&()'’′\"”\u{2033}"
+const neutral_words: List<Str> = ["m", "s", "and"]
+
+// Whether north or south comes next, then an angle in figures, and then east or west. It takes any
+// marks, since a reader would also follow N 5˚30‘ E or N-5-30-E. What it lets by is a part of a
+// section, as in "N 1/2, E 1/4", and a length that's set apart, as in "0.2' N, 0.3' E".
 fn looks_like_bearing(edit scanner: Scanner) -> Bool {
   if not scanner.accept_any(["north", "n", "south", "s"]) { return false }
-  _ = scanner.accept(".")
-  for _ in 0..3 {
-    if scanner.run_of(figures).is_empty() { return false }
-    var word = word_after_marks(edit scanner)
-    if angle_words.has(word) { word = word_after_marks(edit scanner) }
-    if not word.is_empty() { return word is "east" | "e" | "west" | "w" }
+  is_set_apart = skip_marks(edit scanner, usual: ".")
+
+  var is_angle = false, numbers = 0
+  for part in 0..4 {  // degrees, minutes, seconds and a fraction
+    run = scanner.run_of(figures)
+    if run.is_empty() { return false }
+
+    number = run.trim_chars(number_ends)
+    if number.count("/") != 1 {
+      numbers += 1
+      is_length = without_commas(number)?.to_float() is not none and (part > 0 or is_set_apart)
+      if not is_length or numbers == 3 { is_angle = true }
+    }
+
+    for _ in 0..3 {  // as in "degrees and"
+      if skip_marks(edit scanner, usual: neutral_marks) { is_angle = true }
+      word = scanner.run_of(letters).lower_ascii()
+      if word.is_empty() { break }
+      if word is "east" | "e" | "west" | "w" { return is_angle }
+      if word is "se" | "sw" { return numbers == 3 }  // as in N05d30m00sE
+      if neutral_words.has(word) { continue }
+      if not angle_words.has(word) { return false }
+      is_angle = true
+    }
   }
 
   false
 }
 
-fn word_after_marks(edit scanner: Scanner) -> Text {
-  scanner.skip_where(c => angle_marks.chars.has(c))
-  scanner.run_of(letters).lower_ascii()
+// Moves on to the next word or number. Returns whether it passed a mark that isn't a usual one.
+fn skip_marks(edit scanner: Scanner, usual: Str) -> Bool {
+  scanner.skip_where(c => usual.chars.has(c))
+  left = scanner.rest.size
+  scanner.skip_where(c => is_mark(c))
+  scanner.rest.size < left
+}
+
+// Unicode counts º and some primes as letters.
+fn is_mark(c: Char) -> Bool {
+  if not unicode.is_letter(c) { return not c.is_digit() }
+  c == 'º' or unicode.category(c) is :modifier_letter
 }
 
 fn mentions(text: Str, phrase: Str) -> Bool { occurs(text, scanner => scanner.accept(phrase)) }

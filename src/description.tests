@@ -149,6 +149,8 @@ test "an offset, a coordinate or a part of a section isn't taken for a bearing" 
       "a disk (N=5000.00 E=2000.00)",
       "the corner of the N 1/2, E 1/4",
       "the line between the N 1/2 and E 1/4",
+      "the corner of the N 1/2 S 1/2 E 1/2",
+      "a post on the N 1/2 (east side)",
       "the corner of the N/2 E/2",
       "the corner of the N½ SE¼",
     )
