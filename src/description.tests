@@ -39,6 +39,10 @@ test "a distance that could be misread is refused" {
   expect problem_with("1,000.00", slip) == (:distance, 1)
 }
 
+test "a decimal comma after a zero isn't taken to separate thousands" {
+  expect problem_with("1,000.00", "0,500") == (:distance, 1)
+}
+
 test "a course can't hide in a monument" {
   expect problem_with("corner;", "corner") == (:beginning, none)
   expect problem_with("fence;", "fence") == (:monument, 1)
