@@ -43,6 +43,18 @@ test "a decimal comma after a zero isn't taken to separate thousands" {
   expect problem_with("1,000.00", "0,500") == (:distance, 1)
 }
 
+test "a distance with commas is read only as the number that's printed that way" {
+  for count in 1..=8 {
+    for n in 0..3.pow(count) {
+      typed = n.to_radix(3, count).replace("2", ",")
+      var scanner = Scanner(typed)
+      if typed.contains(",") and scan_distance(edit scanner) is some(distance) {
+        expect (distance.units / 1_000).with_commas() == typed
+      }
+    }
+  }
+}
+
 test "a course can't hide in a monument" {
   expect problem_with("corner;", "corner") == (:beginning, none)
   expect problem_with("fence;", "fence") == (:monument, 1)
