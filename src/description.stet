@@ -85,10 +85,11 @@ fn scan_distance(edit scanner: Scanner) -> Distance? {
   Distance.of(try Length.read(plain))
 }
 
-// Commas have to separate thousands, so that 100,5 isn't taken for 1005.
+// Commas have to separate thousands, so that 100,5 isn't taken for 1005, or 0,500 for 500.
 fn without_commas(written: Str) -> Text? {
   plain = written.replace(",", "")
-  if written == plain or written == plain.with_commas() { plain } else { none }
+  is_grouped = written == plain.with_commas() and not written.starts_with("0")
+  if written == plain or is_grouped { plain } else { none }
 }
 
 fn scan_unit(edit scanner: Scanner, unit: Unit) -> Bool {
