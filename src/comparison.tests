@@ -25,6 +25,11 @@ test "a course that's left out or added doesn't spoil the ones after it" {
   expect against_stairs("N 10, E 20, N 30, E 40, S 40") == [(:omitted_leg, 6, none)]
 }
 
+test "a wrong course isn't taken for the one that's left out later" {
+  expect against_stairs("N 1-0-0 E 11, E 20, N 30, E 40, S 40")
+    == [(:bearing_and_distance, 1, 1), (:omitted_leg, 6, none)]
+}
+
 // There are few of these, so that the two lists often have some in common.
 table Sample | text: Str {
   a          | "N 1"
