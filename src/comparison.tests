@@ -56,3 +56,19 @@ test "applying the differences to the legs gives the courses" (xs: List<Sample>,
 
   expect rebuilt == courses
 }
+
+// Tries every choice of which in the longer list have no partner.
+fn fewest_differences(xs: [Sample], ys: [Sample]) -> Int {
+  if xs.size < ys.size { return fewest_differences(ys, xs) }
+  if ys.is_empty() { return xs.size }
+
+  paired = fewest_differences(xs[1..], ys[1..]) + if xs[0] == ys[0] { 0 } else { 1 }
+  if xs.size == ys.size { paired } else { min(paired, 1 + fewest_differences(xs[1..], ys)) }
+}
+
+type FewSamples = List<Sample> where it.size <= 10
+
+test "no other choice of what's unpaired gives fewer differences" (xs: FewSamples, ys: FewSamples) {
+  found = differences(xs.map(x => leg_of(x.text)), ys.map(y => leg_of(y.text)))
+  expect found.size == fewest_differences(xs, ys)
+}
