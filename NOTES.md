@@ -31,6 +31,8 @@ The spec is silent on these. Each says what the service does until the owner dec
   looked for.
 - A description starts at the crew's first corner and goes the same way around. One that doesn't
   shows as many differences.
+- Courses are paired with legs in order, and only the longer list has any left over, chosen to make
+  the fewest differences. So if one course is left out and another added, those between them differ.
 - A second of arc, or a thousandth of a unit, is a difference. N 90°00'00" E and S 90°00'00" E aren't.
 - Monuments aren't compared with anything, so even a survey with no differences needs a check.
 - A course's monument can't have the word "thence" or a bearing in it, even one that a course

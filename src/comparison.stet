@@ -2,7 +2,7 @@
 part proofs/comparison
 
 import json { Json }
-import ./leg { Leg }
+import ./leg { Leg, max_legs }
 
 pub type Kind = bearing | distance | bearing_and_distance | omitted_leg | extra_course
 
@@ -26,22 +26,45 @@ fn mismatch(leg: Leg, course: Leg) -> Kind? {
   }
 }
 
-// How many of the two readings agree.
+// One pair that agrees is worth more than any number that share just a reading.
 fn likeness(a: Leg, b: Leg) -> Int {
   match mismatch(a, b) {
-    none => 2
+    none => max_legs + 1
     some(:bearing_and_distance) => 0
     else => 1
   }
 }
 
-// Whether the first of `these` has no partner in `those`. Passing over it keeps one omitted course
-// from making all the later ones differ. This only affects how well the differences read.
-fn is_unpaired(these: [Leg], those: [Leg]) -> Bool {
-  if these.size <= those.size { return false }
-  other = those.first() else return true
-  here = likeness(these[0], other)
-  here == 0 or these[1..=these.size - those.size].any(later => likeness(later, other) > here)
+// The places in the longer list to leave without a partner, so that the pairs are most alike. That
+// keeps an omitted course from making others differ. It only affects how well the differences read.
+fn spare_places(longer: [Leg], shorter: [Leg]) -> List<Int> {
+  spare = longer.size - shorter.size
+
+  // best[paired][passed] is the most likeness that's left, after pairing and passing so many.
+  var best = List.filled(shorter.size + 1, List.filled(spare + 1, 0))
+  for paired, other in reverse shorter {
+    var most = 0
+    for passed in reverse 0..=spare {
+      most = max(most, likeness(longer[paired + passed], other) + best[paired + 1][passed])
+      best[paired][passed] = most
+    }
+  }
+
+  var places = List<Int>()
+  for at, leg in longer {
+    (paired, passed) = (at - places.size, places.size)
+    is_paired = shorter.get(paired) is some(other)
+      and likeness(leg, other) + best[paired + 1][passed] == best[paired][passed]
+
+    if not is_paired { places.push(at) }
+  }
+
+  places
+}
+
+// Whether to pass over the first of `these`. Only the list with more left can spare one.
+fn is_unpaired(these: [Leg], those: [Leg], is_spare: Bool) -> Bool {
+  these.size > those.size and (is_spare or those.is_empty())
 }
 
 spec fn agree(leg: Leg, course: Leg) -> Bool {
@@ -114,6 +137,12 @@ pub fn differences(legs: [Leg], courses: [Leg]) -> List<Difference> {
     }
   }
 
+  spare = if legs.size < courses.size {
+    spare_places(courses, legs)
+  } else {
+    spare_places(legs, courses)
+  }
+
   var found = List<Difference>(), i = 0, j = 0
   while i < legs.size or j < courses.size {
     invariant 0 <= i <= legs.size and 0 <= j <= courses.size
@@ -141,10 +170,10 @@ pub fn differences(legs: [Leg], courses: [Leg]) -> List<Difference> {
 
     number = found.size + 1
     spec (done, done_legs, done_courses) = (found, i, j)
-    if is_unpaired(legs[i..], courses[j..]) {
+    if is_unpaired(legs[i..], courses[j..], spare.has(i)) {
       found.push(Difference { number, kind: :omitted_leg, leg: i + 1, measured: legs[i] })
       i += 1
-    } else if is_unpaired(courses[j..], legs[i..]) {
+    } else if is_unpaired(courses[j..], legs[i..], spare.has(j)) {
       found.push(Difference { number, kind: :extra_course, course: j + 1, written: courses[j] })
       j += 1
     } else {
