@@ -353,6 +353,21 @@ test "a character that can't be seen doesn't make a second parcel of the same na
   })
 }
 
+fn resolve(client: TestClient, survey: Reply, reason: Str) -> Reply {
+  resolution = json.object().put("difference", 1).put("reason", reason).finish()
+  body = "\{\"revision\":{survey.int_at("revision")},\"resolutions\":[{resolution}]}"
+  client.post("/surveys/{survey.text_at("id")}/check", body)
+}
+
+test "a difference is resolved only by a reason that can be seen" with scenarios {
+  with_server(() => {
+    firm = hire_firm()
+    drafted = describe(firm.drafter, firm.measured(), "N 100.01, E 50, S 100, W 50")
+    expect resolve(firm.checker, drafted, "\u{200b}").status() == 400
+    expect resolve(firm.checker, drafted, "\u{26a0}\u{fe0f} See Peña's\r\n\tdeed.").status() == 200
+  })
+}
+
 test "of two surveys that are sealed at once for the same place, one is refused" with scenarios {
   with_server(() => {
     firm = hire_firm()
