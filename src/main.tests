@@ -2,6 +2,7 @@
 import json
 import random
 import tasks
+import unicode
 import server/access_test { Customer }
 import server/request_search
 import server/scenarios { Reply, TestClient, anonymous, power_loss, start }
@@ -365,6 +366,44 @@ test "a difference is resolved only by a reason that can be seen" with scenarios
     drafted = describe(firm.drafter, firm.measured(), "N 100.01, E 50, S 100, W 50")
     expect resolve(firm.checker, drafted, "\u{200b}").status() == 400
     expect resolve(firm.checker, drafted, "\u{26a0}\u{fe0f} See Peña's\r\n\tdeed.").status() == 200
+  })
+}
+
+// The first of each run of characters that show nothing, and three that Unicode doesn't list so.
+fn unseen_characters() -> List<Char> {
+  var found: List<Char> = ['\u{2800}', '\u{fff9}', '\u{fffc}']
+  for kind in ["Default_Ignorable_Code_Point", "Bidi_Control", "Cc"] {
+    ranges = unicode.property_ranges(kind) else panic("it's a property")
+    for range in ranges.chunks(2) { found.push(Char.of(u32(range[0])) else panic("it's a Char")) }
+  }
+
+  found
+}
+
+test "no words that go on a record are invisible, or shown backward" with scenarios {
+  with_server(() => {
+    (firm, admin) = (hire_firm(), log_in("admin"))
+    duties = "/people/{hire(admin, "lee", crew_duties).1}/duties"
+    drafted = describe(firm.drafter, firm.measured(), "N 100.01, E 50, S 100, W 50")
+    for words in unseen_characters().map(c => " {c} ") + ["LS \u{202e}1174"] {
+      text = drafted.text_at("description.text").replace("a stake", words)
+      surveyor = json.object().put("duties", ["surveyor"]).put("license", words)
+      replies = [
+        firm.crew.post("/surveys", json.object().put("parcel", words).put("unit", "feet").finish()),
+        resolve(firm.checker, drafted, words),
+        step(
+          firm.checker,
+          "send-back",
+          drafted,
+          json.object().put("to", "field").put("reason", words),
+        ),
+        step(firm.surveyor, "withdraw", drafted, json.object().put("reason", words)),
+        admin.put(duties, surveyor.finish()),
+        step(firm.drafter, "description", drafted, json.object().put("text", text)),
+      ]
+
+      expect replies.map(reply => reply.status()) == [400, 400, 400, 400, 400, 422]
+    }
   })
 }
 
