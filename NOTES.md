@@ -41,7 +41,8 @@ The spec is silent on these. Each says what the service does until the owner dec
 - Sending a survey back clears its description and its check, and to the field also its loop. They
   stay in its past revisions.
 - A description can't have an invisible character, such as a zero-width space or a soft hyphen. Nor
-  can the name in a survey that cites no other.
+  can the name in a survey that cites no other. A reason or a license has to have something visible,
+  and nothing that changes how text is shown.
 - Parcel names that differ only in case or spacing are the same parcel. But a space that's left out
   altogether makes another name, since Lot 1 2 isn't Lot 12.
 - Several surveys of a parcel may be under way. The first to be sealed wins, and the others can

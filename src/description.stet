@@ -7,6 +7,7 @@
 import unicode
 import ./bearing
 import ./leg { Distance, Leg, Legs, Length, Unit }
+import ./legibility { is_hidden }
 import ./scanner { Scanner }
 
 pub table Problem  | advice: Literal {
@@ -28,6 +29,7 @@ pub data Unreadable { problem: Problem, course: Int? = none }
 const ending = "point of beginning"
 
 pub fn parse(text: Str, unit: Unit) -> Legs {
+  // A reader would see "thence" in a word that has one of these inside it, and the parser wouldn't.
   if text.chars.any(c => is_hidden(c)) { fail Unreadable { problem: :hidden_character } }
 
   clauses = text.split(';').list()
@@ -43,11 +45,6 @@ pub fn parse(text: Str, unit: Unit) -> Legs {
   }
 
   Legs.of(courses) else fail Unreadable { problem: :size }
-}
-
-// A reader would see "thence" in a word that has one of these inside it, and the parser wouldn't.
-fn is_hidden(c: Char) -> Bool {
-  (c.is_unsafe_to_print() and not c.is_space()) or unicode.is_default_ignorable(c)
 }
 
 // The first monument may be tied to another by a bearing, which is no part of the boundary.

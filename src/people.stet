@@ -6,6 +6,7 @@ import server/http { Request, Response, SignedIn, Staff }
 import server/members { Member }
 import server/password_reset
 import server/verbs { Verbs }
+import ./legibility { is_legible }
 import ./person { Duty, Person }
 import ./state { database, State }
 
@@ -60,6 +61,10 @@ fn invite(admin: Staff<Text>, request: Request, invitation: Invitation) -> Respo
 }
 
 fn set_duties(admin: Staff<Text>, request: Request, id: Str, person: Person) -> Response {
+  if person.license is some(license) and not is_legible(license) {
+    fail error.bad_request("the license must be visible, with no control characters")
+  }
+
   database.write(request, admin, (state, tx) => {
     member = error.found(tx.members.get(id))
     state.people.put(id, person)

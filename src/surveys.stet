@@ -1,11 +1,11 @@
 // The routes that take a survey from the field to its seal.
 import error
 import json { Json }
-import unicode
 import server/http { Request, Response, SignedIn }
 import server/verbs { Verbs }
 import ./access
 import ./leg { Legs, Unit }
+import ./legibility { is_hidden, is_legible }
 import ./records
 import ./state { database, State }
 import ./survey { Desk, Parcel, Reason, Resolution, SentBack, Survey, Withdrawal, Wording }
@@ -42,7 +42,7 @@ fn open(caller: SignedIn<Text>, request: Request, new: NewSurvey) -> Response {
 // This isn't in Parcel's type, so that a survey that has such a name can still be read and
 // replaced.
 fn check_name(new: NewSurvey) {
-  if new.replaces is none and new.parcel.chars.any(c => unicode.is_default_ignorable(c)) {
+  if new.replaces is none and new.parcel.chars.any(c => is_hidden(c)) {
     fail error.bad_request("the parcel's name has an invisible character")
   }
 }
@@ -103,18 +103,23 @@ fn describe(caller: SignedIn<Text>, request: Request, id: Str, new: NewDescripti
   })
 }
 
-data NewCheck is Json { revision: Int, resolutions: List<Resolution> = [] }
+type NewReason = Reason where is_legible(it), "must be visible, with no control characters"
+
+data NewResolution is Json { difference: Int, reason: NewReason }
+data NewCheck is Json { revision: Int, resolutions: List<NewResolution> = [] }
 
 fn check(caller: SignedIn<Text>, request: Request, id: Str, new: NewCheck) -> Response {
   claim before State.save(_, key, saved) { key == id and saved.revision == new.revision + 1 }
 
+  resolutions =
+    new.resolutions.map(it => Resolution { difference: it.difference, reason: it.reason })
   database.write(request, caller, (state, tx) => {
     by = access.permit(state, tx, :check)
-    save(edit state, id, survey_at(state, id, new.revision).checked(new.resolutions, by))
+    save(edit state, id, survey_at(state, id, new.revision).checked(resolutions, by))
   })
 }
 
-data Objection is Json { revision: Int, to: Desk, reason: Reason }
+data Objection is Json { revision: Int, to: Desk, reason: NewReason }
 
 fn send_back(caller: SignedIn<Text>, request: Request, id: Str, objection: Objection) -> Response {
   database.write(request, caller, (state, tx) => {
@@ -142,7 +147,7 @@ fn seal(caller: SignedIn<Text>, request: Request, id: Str, signing: Signing) -> 
   })
 }
 
-data Withdrawing is Json { revision: Int, reason: Reason }
+data Withdrawing is Json { revision: Int, reason: NewReason }
 
 fn withdraw(caller: SignedIn<Text>, request: Request, id: Str, asked: Withdrawing) -> Response {
   database.write(request, caller, (state, tx) => {
