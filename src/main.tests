@@ -354,6 +354,21 @@ test "a character that can't be seen doesn't make a second parcel of the same na
   })
 }
 
+fn named(parcel: Str) -> Text {
+  json.object().put("parcel", parcel).put("unit", "feet").finish()
+}
+
+test "a curled apostrophe doesn't make a second parcel of the same name" with scenarios {
+  with_server(() => {
+    firm = hire_firm()
+    rival = firm.checked(named("O’Neil Tract"))
+    first = seal(firm.surveyor, firm.checked(named("O'Neil Tract")))
+    expect is_refused(seal(firm.surveyor, rival), 409, "must_cite")
+    expect firm.crew.get("/surveys?parcel=O%E2%80%99Neil+Tract").int_at("surveys.size") == 2
+    expect seal(firm.surveyor, firm.checked(replacing(first, "O'Neil Tract"))).status() == 200
+  })
+}
+
 fn resolve(client: TestClient, survey: Reply, reason: Str) -> Reply {
   resolution = json.object().put("difference", 1).put("reason", reason).finish()
   body = "\{\"revision\":{survey.int_at("revision")},\"resolutions\":[{resolution}]}"
@@ -389,7 +404,7 @@ test "no words that go on a record are invisible, or shown backward" with scenar
       text = drafted.text_at("description.text").replace("a stake", words)
       surveyor = json.object().put("duties", ["surveyor"]).put("license", words)
       replies = [
-        firm.crew.post("/surveys", json.object().put("parcel", words).put("unit", "feet").finish()),
+        firm.crew.post("/surveys", named(words)),
         resolve(firm.checker, drafted, words),
         step(
           firm.checker,
