@@ -369,6 +369,32 @@ test "a curled apostrophe doesn't make a second parcel of the same name" with sc
   })
 }
 
+fn characters_with(property: Str) -> List<Char> {
+  var found = List<Char>()
+  for range in (unicode.property_ranges(property) else panic("it's a property")).chunks(2) {
+    for code in range[0]..=range[1] { found.push(Char.of(u32(code)) else panic("it's a Char")) }
+  }
+
+  found
+}
+
+test "no style of dash or quotation mark avoids citing a sealed survey" with scenarios {
+  with_server(() => {
+    firm = hire_firm()
+    for name in ["Lot 7-A", "Lot 7'A"] {
+      expect seal(firm.surveyor, firm.checked(named(name))).status() == 200
+    }
+
+    for mark in characters_with("Dash") + characters_with("Quotation_Mark") + "`´ʼʻ′".char_list() {
+      expect is_refused(firm.crew.post("/surveys", named("Lot 7{mark}A")), 409, "must_cite")
+    }
+
+    for other in ["Lot 7A", "Lot 7 A", "Lot 7.A", "Lot 7–B"] {
+      expect firm.crew.post("/surveys", named(other)).status() == 201
+    }
+  })
+}
+
 fn resolve(client: TestClient, survey: Reply, reason: Str) -> Reply {
   resolution = json.object().put("difference", 1).put("reason", reason).finish()
   body = "\{\"revision\":{survey.int_at("revision")},\"resolutions\":[{resolution}]}"
