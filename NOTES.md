@@ -45,6 +45,8 @@ The spec is silent on these. Each says what the service does until the owner dec
   and nothing that changes how text is shown.
 - Parcel names that differ only in case or spacing are the same parcel. But a space that's left out
   altogether makes another name, since Lot 1 2 isn't Lot 12.
+- A name that differs from a sealed survey's only in the style of its dashes or quotes, as O’Neil
+  does from O'Neil, is refused. A search finds both, and a replacement uses the sealed spelling.
 - Several surveys of a parcel may be under way. The first to be sealed wins, and the others can
   then never be sealed, since a citation can't be edited.
 - The admin isn't a surveyor unless given that duty, but can give it to anyone, themselves included.

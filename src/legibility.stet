@@ -1,5 +1,5 @@
-// Whether people can see what has been written. These test new input, and stay out of the stored
-// types, so that a stricter test never makes an old record unreadable.
+// What people can see of a text. These stay out of the stored types, so that a stricter test never
+// makes an old record unreadable.
 import unicode
 
 // Whether it changes how the text around it is shown.
@@ -14,4 +14,28 @@ pub fn is_hidden(c: Char) -> Bool {
 pub fn is_legible(text: Str) -> Bool {
   text.chars.any(c => not c.is_space() and not is_hidden(c))
     and not text.chars.any(c => is_disruptive(c))
+}
+
+// Each has the first and last code of each run of such characters.
+const dashes = unicode.property_ranges("Dash") else panic("it's a property")
+const quotes = unicode.property_ranges("Quotation_Mark") else panic("it's a property")
+
+fn is_among(ranges: [Int], c: Char) -> Bool {
+  ranges.chunks(2).any(range => range[0] <= Int(c) <= range[1])
+}
+
+// Undoes what a phone or a word processor does to dashes and quotes, and drops what can't be seen.
+pub fn plainly_typed(text: Str) -> Text {
+  var plain = ""
+  for c in text.chars {
+    if is_among(dashes, c) {
+      plain.push_char('-')
+    } else if is_among(quotes, c) or "`´ʼʻ′".chars.has(c) {
+      plain.push_char('\'')
+    } else if not is_hidden(c) {
+      plain.push_char(c)
+    }
+  }
+
+  plain
 }

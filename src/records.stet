@@ -5,7 +5,7 @@ import json { Json }
 import server/http { Request, SignedIn }
 import server/verbs { Verbs }
 import ./state { database, State }
-import ./survey { Parcel, Stage, Survey, parcel_key }
+import ./survey { Parcel, Stage, Survey, namesake_key }
 
 pub fn add_routes(edit router: http.Router<Text>) {
   router.read("GET /surveys", list)
@@ -64,7 +64,7 @@ fn list(_: SignedIn<Text>, request: Request, wanted: Wanted) -> Listing {
   database.read(request, state => {
     Wanted { from, limit, .. } = wanted
     page = if wanted.parcel is some(parcel) {
-      rows = state.surveys.all_with_key(it => it.parcel, parcel_key(parcel))
+      rows = state.surveys.all_with_key(it => it.parcel, namesake_key(parcel))
       rows.page(from, limit, (id, survey) => wanted.pick(state, id, survey))
     } else if wanted.stage is some(stage) {
       rows = state.surveys.all_with_key(it => it.stage, stage.name)

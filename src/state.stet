@@ -3,7 +3,7 @@ import server/saved_state { Tx }
 import server/store
 import ./closure { Tolerance }
 import ./person { Duty, Person }
-import ./survey { Stamp, Survey, parcel_key }
+import ./survey { Stamp, Survey, namesake_key, parcel_key }
 
 pub const admin_role = 1
 
@@ -15,7 +15,7 @@ pub data SurveyIndexes {
 
 pub SurveyIndexes is store.Indexes<Text, Survey> {
   fn add_keys(edit self, _id: Text, survey: Survey) {
-    @parcel.add(parcel_key(survey.parcel))
+    @parcel.add(namesake_key(survey.parcel))
     @stage.add(survey.stage().name)
 
     // Several surveys may cite the same one, but only one of them can be sealed.
@@ -45,6 +45,14 @@ pub fn State.save(edit self, id: Str, survey: Survey) {
 // Whether the survey cites the one that's in force for its parcel, or neither exists.
 pub fn State.has_right_citation(self, survey: Survey) -> Bool {
   @in_force.get(parcel_key(survey.parcel)) == survey.replaces
+}
+
+pub fn State.has_sealed_namesake(self, parcel: Str) -> Bool {
+  for row in @surveys.all_with_key(it => it.parcel, namesake_key(parcel)) {
+    if row.value().seal is not none { return true }
+  }
+
+  false
 }
 
 pub fn State.replacement_of(self, id: Str) -> Text? {

@@ -8,6 +8,7 @@ import ./closure { Tolerance }
 import ./comparison { Difference, accounts_for, all_agree, differences }
 import ./description
 import ./leg { Legs, Unit }
+import ./legibility { plainly_typed }
 import ./person { License }
 import ./traverse { Traverse, is_sound, judge }
 
@@ -24,6 +25,9 @@ pub fn parcel_key(name: Str) -> Text {
 
   spaced.words().list().join(" ")
 }
+
+// A looser key, which names also share if they differ in the style of their dashes or quotes.
+pub fn namesake_key(name: Str) -> Text { parcel_key(plainly_typed(name)) }
 
 pub type Reason = Text where 1 <= it.size <= 1_000 and is_written(it)
 

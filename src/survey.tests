@@ -108,6 +108,10 @@ test "every letter matches its other cases, and every kind of space matches a pl
   }
 }
 
+test "a name that was stored with an invisible character is a namesake of the plain one" {
+  expect namesake_key("Lot \u{200b} 7") == namesake_key("LOT 7")
+}
+
 // The keys are stored, in `State.in_force`. If one changed, its sealed survey would stop counting.
 test parcel_key {
   " Lot\u{a0} 7-A "    => "lot 7-a"

@@ -49,7 +49,8 @@ fn check_name(new: NewSurvey) {
 
 // This is tested again at the seal, since another survey of the parcel may be sealed in between.
 fn check_citation(state: State, survey: Survey) {
-  if state.has_right_citation(survey) { return }
+  is_respelled = survey.replaces is none and state.has_sealed_namesake(survey.parcel)
+  if state.has_right_citation(survey) and not is_respelled { return }
   if survey.replaces is none {
     fail error.conflict(
       "the parcel has a sealed survey, which a new one has to cite",
@@ -58,7 +59,7 @@ fn check_citation(state: State, survey: Survey) {
   }
 
   fail error.conflict(
-    "what it cites isn't the sealed survey in force for that parcel",
+    "what it cites isn't the sealed survey in force for that parcel, as its name is spelled",
     code: "bad_citation",
   )
 }
