@@ -67,6 +67,20 @@ test "a code works once, and the admin can't invite their way into an account" w
   })
 }
 
+fn new_admin(name: Str) -> TestClient {
+  start(["ADMIN_NAME={name}", "ADMIN_PASSWORD={name} password"])
+  log_in(name)
+}
+
+test "an admin who has left can be shut out" with scenarios {
+  with_server(() => {
+    leaver = log_in("admin")
+    path = "/people/{leaver.get("/people").text_at("people.0.id")}"
+    expect new_admin("noor").delete(path).status() == 204
+    expect leaver.put("{path}/duties", `{"duties":["surveyor"],"license":"LS 1"}`).status() == 401
+  })
+}
+
 test "a loop stays in the field until it closes without crossing" with scenarios {
   with_server(() => {
     crew = hire_firm().crew
