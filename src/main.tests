@@ -81,6 +81,20 @@ test "an admin who has left can be shut out" with scenarios {
   })
 }
 
+test "an admin can disable just the admins who came before" with scenarios {
+  with_server(() => {
+    admins = [log_in("admin"), new_admin("noor"), new_admin("omar")]
+    start(admin_settings)  // Naming the first again doesn't put them back on top.
+
+    (caller, target) = (each(0..3), each(0..3))
+    id = admins[caller].get("/people").text_at("people.{target}.id")
+    expect admins[caller].delete("/people/{id}").status() == if target < caller { 204 } else { 403 }
+
+    start([])
+    expect admins[target].get("/people").status() == if target < caller { 401 } else { 200 }
+  })
+}
+
 test "a loop stays in the field until it closes without crossing" with scenarios {
   with_server(() => {
     crew = hire_firm().crew
