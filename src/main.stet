@@ -29,6 +29,12 @@ fn sign_in(request: http.SignInRequest) -> auth.SignIn<Text> {
   members.identify_caller(request, database.members())
 }
 
+// Staff can only disable those of a lower role, so each new admin outranks the earlier ones.
+fn next_admin_role() -> Int {
+  highest = database.members().list().items.map(member => member.role).max()
+  highest.map(role => role + 1) else admin_role
+}
+
 fn main() {
   system.private_file_modes()
   host = settings.host("HOST") else "127.0.0.1"
@@ -38,7 +44,7 @@ fn main() {
   // Check the settings first, since opening the data may upgrade it, and that can't be undone.
   http_config.validate(host)
   with saved_state.Store = database.open() {
-    members.add_admin_from_env("ADMIN_NAME", "ADMIN_PASSWORD", database, admin_role)
+    members.add_admin_from_env("ADMIN_NAME", "ADMIN_PASSWORD", database, next_admin_role())
     cores.each(config.core_count(port), _ => {
       http.serve(
         host,
