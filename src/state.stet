@@ -177,6 +177,21 @@ pub State is saved_state.Stored {
       tx.keeps_rule("each step is stamped by its sender, who has the duty", by_own_hand)
     proved require kept_by_own_hand
 
+    // Work that's cleared takes its stamp with it, so the last rule doesn't see who did that.
+    only_sent_back = surveys.all_changes(before.surveys, (_, was, now) => {
+      survey = now else return true
+      is_cleared = (was?.fieldwork is not none and survey.fieldwork is none)
+        or (was?.description is not none and survey.description is none)
+        or (was?.check is not none and survey.check is none)
+
+      not is_cleared
+        or (survey.sent_back is some(sent)
+          and before.is_own_stamp(tx, sent.by, [:checker, :surveyor]))
+    })
+
+    kept_only_sent_back = tx.keeps_rule("work is cleared only by sending it back", only_sent_back)
+    proved require kept_only_sent_back
+
     // Otherwise one draft's resolutions could pass for another's with as many differences.
     check_fixes_draft = surveys.all_changes(before.surveys, (_, was, now) => {
       survey = now else return true

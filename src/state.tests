@@ -1,5 +1,6 @@
 // These tests break each rule in `State.rules` on purpose. The routes never do, so nothing else
 // would notice if a rule were weakened or removed.
+import json
 import ./loops { loop_of, written }
 import ./survey { Seal, SentBack, Withdrawal }
 
@@ -123,6 +124,19 @@ test "each other step is taken by someone with that duty, in their own name" {
   } else {
     expect broken == "each step is stamped by its sender, who has the duty"
   }
+}
+
+test "nobody can wind a survey back without a stamp" {
+  (id, earlier) = each(
+    ("measured", opened("Lot 5")),
+    ("drafted", measured("Lot 1")),
+    ("checked", drafted("Lot 2")),
+  )
+  renumbered = json.encode(earlier)
+    .replace("\"revision\":{earlier.revision}", "\"revision\":{earlier.revision + 2}")
+  wound_back = json.decode<Survey>(renumbered)
+  expect broken_by(each("dana", "chen"), state => state.save(id, wound_back))
+    == "work is cleared only by sending it back"
 }
 
 test "a survey in force gives way only to a sealed one that cites it" {

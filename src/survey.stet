@@ -213,6 +213,10 @@ pub fn Survey.checked(self, resolutions: [Resolution], by: Stamp) -> Survey {
 
 // All that was built on the doubted work has to be done again.
 pub fn Survey.returned(self, sent_back: SentBack) -> Survey {
+  claim if succeeds {
+    result.stage() == if sent_back.to is :field { Stage.field } else { Stage.drafting }
+  }
+
   if not can_return(@stage(), sent_back.to) { fail @wrong_stage() }
   fieldwork = if sent_back.to is :field { none } else { @fieldwork }
   Survey { ..self, revision: @revision + 1, fieldwork, description: none, check: none, sent_back }

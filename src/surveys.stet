@@ -98,6 +98,8 @@ fn measure(caller: SignedIn<Text>, request: Request, id: Str, new: NewLoop) -> R
 data NewDescription is Json { revision: Int, text: Wording }
 
 fn describe(caller: SignedIn<Text>, request: Request, id: Str, new: NewDescription) -> Response {
+  claim before State.save(_, key, saved) { key == id and saved.description?.text == new.text }
+
   database.write(request, caller, (state, tx) => {
     by = access.permit(state, tx, :describe)
     save(edit state, id, survey_at(state, id, new.revision).described(new.text, by))
