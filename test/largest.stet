@@ -52,7 +52,7 @@ fn comb(extra: Length) -> List<Leg> {
 // Nearly 500,000 bytes, most of them in monuments whose every word might begin a bearing.
 fn description_of(legs: [Leg]) -> Text {
   courses = legs.map(leg => "thence {leg.bearing} {leg.distance} feet to ")
-  "Beginning at a pin; {courses.join("{"n ".repeat(228)}; ")}the point of beginning."
+  "Beginning at a pin; {courses.join("{"s1".repeat(228)}; ")}the point of beginning."
 }
 
 fn step(api: web.Client, survey: Survey, name: Str, take body: json.Writer, stage: Str) -> Survey {
@@ -78,6 +78,10 @@ fn main() {
   blundered[0].distance = 1_000
   survey = step(api, survey, "loop", json.object().put("legs", blundered), "field")
   survey = step(api, survey, "loop", json.object().put("legs", comb(0)), "drafting")
+
+  // Half of the courses are left out, which is the slowest case for pairing them with legs.
+  half = description_of(comb(0.001)[..500])
+  survey = step(api, survey, "description", json.object().put("text", half), "checking")
 
   // Every course differs from its leg.
   text = description_of(comb(0.001))
