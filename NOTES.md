@@ -10,6 +10,17 @@ The spec is silent on these. Each says what the service does until the owner dec
   is small. So a drafter who is also a checker can check their own description.
 - **What makes a survey a replacement?** Being of the same parcel. Once a parcel has a sealed
   survey, another has to cite it. So a replacement can't rename, split or merge parcels.
+- **Should a parcel be known by an official number?** It's known by its name as it's typed. So
+  Lot #7, or a Lot 7 with a Cyrillic o, can be sealed beside Lot 7 without citing it.
+- **How near may a loop come to itself?** Any gap passes, even a spike that's 0.0005 feet wide, and
+  rounding can open such a gap at an exact touch. A least clearance, such as 0.01, would refuse both.
+- **Should monuments be in set phrases too?** They're free words, so only the checker can catch a
+  course in one that's in words ("North five degrees East"), an azimuth, misspelled or in look-alike
+  letters. "Beginning at a pin and running N 5-00-00 E 20 feet to a stone" also passes, as a tie.
+- **Must every draft be kept?** Each revision is kept whole, in memory, with no quota. An ordinary
+  survey takes about 13 KB. But some 2,300 short redrafts of a 1,000-leg survey fill 512 MB, and then
+  seals are refused until the server gets more. The alternatives are a quota, or moving the history
+  to the store's disk tables, which are experimental and can't simply be moved back.
 
 ## Rules that must always hold
 1. An angle comes back exactly as it was measured, to the second.
@@ -26,7 +37,8 @@ The spec is silent on these. Each says what the service does until the owner dec
   is later tightened, and its description is held to the same one as it was.
 - Touching itself, or doubling back along a leg, counts as crossing. Only the first crossing is named.
 - To look for a crossing, a loop that's within tolerance has its last leg drawn to the start. So a
-  slight overshoot isn't a crossing. The stored measurements are never adjusted.
+  slight overshoot isn't a crossing. The stored measurements are never adjusted. Nor is a crossing
+  of the first leg by the last named in a loop that misses, which goes back for its miss.
 - A suspect is one leg's distance or bearing. A wrong angle that turns all of the later legs isn't
   looked for.
 - A description starts at the crew's first corner and goes the same way around. One that doesn't
