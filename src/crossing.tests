@@ -1,7 +1,7 @@
 import random
 import ./bearing { Bearing, full_turn }
 import ./leg { Length }
-import ./loops { leg_of, loop_of, pentagon }
+import ./loops { leg_of, loop_of, pentagon, turned, two_tracts }
 
 fn crossing_in(text: Str, closes: Bool = true) -> (Int, Int)? {
   find(loop_of(text), closes).map(found => (found.leg, found.other_leg))
@@ -23,6 +23,11 @@ test "a loop may not touch itself" {
   expect crossing_in("N 10, E 20, N 10, W 10, S 20, W 10") == (2, 5)
   expect crossing_in("N 10, E 10, N 10, E 10, S 10, W 10, S 10, W 10") == (2, 6)  // at a corner
   expect crossing_in("N 10, E 10, S 10, W 10, N 10, E 10, S 10, W 10") == (1, 4)  // twice around
+}
+
+test "a corner on another leg is a crossing, whichever way the loop faces" {
+  legs = turned(loop_of(two_tracts), each(0..360) * 3600)
+  expect find(legs, true) == Crossing { leg: 1, other_leg: 3 }
 }
 
 test "a loop may not double back, on any bearing" {

@@ -1,5 +1,5 @@
 // Loops for the tests to share.
-import ./bearing { Bearing }
+import ./bearing { Bearing, full_turn }
 import ./leg { Distance, Leg, Legs, Length }
 
 // Reads a leg such as "N 45-00-00 E 100.5". A due direction may be just its letter, as in "E 20".
@@ -26,6 +26,18 @@ pub fn pentagon() -> Legs {
   loop_of(
     "N 26-10-00 E 285.10, S 75-25-00 E 610.45, S 15-30-00 W 720.48, N 01-42-00 W 203.00, N 53-06-00 W 647.02"
   )
+}
+
+// Two triangles that share a monument, which is halfway along the first leg.
+pub const two_tracts =
+  "S 84-00-00 E 200, N 24-00-00 W 100, S 36-00-00 W 100, N 24-00-00 W 100, S 36-00-00 W 100"
+
+// The same figure, facing this many seconds further clockwise.
+pub fn turned(legs: [Leg], seconds: Int) -> List<Leg> {
+  legs.map(leg => Leg {
+    ..leg,
+    bearing: Bearing.of_azimuth((leg.bearing.azimuth() + seconds) % full_turn),
+  })
 }
 
 // A description of these legs, in feet.

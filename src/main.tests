@@ -10,6 +10,7 @@ import ./firm {
   Firm, admin_settings, approve, crew_duties, describe, step, drafter_duties, hire, hire_firm,
   is_refused, log_in, lot_7, measure, reload, withdraw, replacing, seal, send_back,
 }
+import ./loops { two_tracts }
 
 fn with_server(scene: fn()) { scenarios.run(main, settings: admin_settings, scene) }
 
@@ -113,6 +114,16 @@ test "a loop stays in the field until it closes without crossing" with scenarios
     expect is_refused(measure(crew, accepted), 409, "wrong_stage")
     expect is_refused(measure(crew, crossed), 409, "out_of_date")
     expect reload(crew, accepted).body == accepted.body
+  })
+}
+
+test "two tracts that share a monument can't be measured as one loop" with scenarios {
+  with_server(() => {
+    crew = hire_firm().crew
+    touching = measure(crew, crew.post("/surveys", lot_7), two_tracts)
+    expect touching.status() == 200 and touching.text_at("stage") == "field"
+    expect touching.json_at("fieldwork.traverse.crossing") == `{"leg":1,"other_leg":3}`
+    expect reload(crew, touching).body == touching.body
   })
 }
 
