@@ -46,6 +46,23 @@ spec fn are_apart(a: Spot, b: Spot, c: Spot, d: Spot) -> Bool {
   every far: Fractions { not meet_at(a, b, c, d, far) }
 }
 
+// How far along one line to go.
+spec data Fraction { part: Int, whole: Int }
+
+// Whether going that far from a toward b leads to less than 0.01 from p, which is 10^10 grains.
+spec fn is_near_at(p: Spot, a: Spot, b: Spot, far: Fraction) -> Bool {
+  north = (p.north - a.north) * far.whole - (b.north - a.north) * far.part
+  east = (p.east - a.east) * far.whole - (b.east - a.east) * far.part
+  limit = 10_000_000_000 * far.whole
+  far.whole > 0 and 0 <= far.part <= far.whole and north * north + east * east < limit * limit
+}
+
+// Whether p is at least 0.01 from every point of the line from a to b.
+spec fn is_clear_of(p: Spot, a: Spot, b: Spot) -> Bool {
+  opaque
+  every far: Fraction { not is_near_at(p, a, b, far) }
+}
+
 spec fn Line.is_apart_from(self, other: Line) -> Bool {
   are_apart(spot(@from), spot(@to), spot(other.from), spot(other.to))
 }
@@ -156,6 +173,18 @@ pub fn find(legs: [Leg], closes: Bool) -> Crossing? {
             corner(legs, j, closes),
             corner(legs, j + 1, closes),
           )
+      }
+    }
+  }
+
+  // In a loop that closes, each corner is also clear of all but the two legs that meet there.
+  claim if result is none and closes {
+    every at in 0..legs.size {
+      every i in 0..legs.size {
+        at == i
+          or at == i + 1
+          or (at == 0 and i == legs.size - 1)
+          or is_clear_of(corner(legs, at, true), corner(legs, i, true), corner(legs, i + 1, true))
       }
     }
   }

@@ -1,5 +1,5 @@
 import random
-import ./bearing { Bearing, full_turn }
+import ./bearing { Azimuth, Bearing, full_turn }
 import ./leg { Length }
 import ./loops { leg_of, loop_of, pentagon, turned, two_tracts }
 
@@ -110,6 +110,15 @@ fn Place.after(self, azimuth: Int, distance: F64) -> Place {
   Place { north: @north + distance * angle.cos(), east: @east + distance * angle.sin() }
 }
 
+fn Place.length(self) -> F64 { @north.hypot(@east) }
+
+// How far it is to the nearest point of the line from a to b.
+fn Place.gap_to(self, a: Place, b: Place) -> F64 {
+  (u, w) = (a.to(b), a.to(self))
+  far = ((u.north * w.north + u.east * w.east) / u.length().powi(2)).clamp(0.0, 1.0)
+  w.to(Place { north: u.north * far, east: u.east * far }).length()
+}
+
 const origin = Place { north: 0.0, east: 0.0 }
 
 fn whole(x: F64) -> Int { x.round().to_int() else panic("it's a number") }
@@ -120,7 +129,7 @@ fn sighted(from: Place, to: Place) -> Leg {
   seconds = whole(way.east.atan2(way.north).to_degrees() * 3600.0)
   Leg {
     bearing: Bearing.of_azimuth(seconds.floor_mod(full_turn)),
-    distance: Length.units(max(whole(way.north.hypot(way.east) * 1000.0), 1)),
+    distance: Length.units(max(whole(way.length() * 1000.0), 1)),
   }
 }
 
@@ -140,7 +149,8 @@ fn drawn_loop(edit rng: random.Rng) -> List<Leg> {
 
 type Verdict = clear | crosses(Int, Int) | too_close_to_call
 
-// Solves for where each two lines meet, as a fraction of the way along each.
+// Measures from the ends of each line to each other line, and then solves for where the two meet,
+// as a fraction of the way along each.
 fn plotted(legs: [Leg], closes: Bool) -> Verdict {
   var places: List<Place> = [origin]
   for at, leg in legs {
@@ -150,24 +160,25 @@ fn plotted(legs: [Leg], closes: Bool) -> Verdict {
   if closes { places[legs.size] = origin }
   for j in 1..legs.size {
     for i in 0..j {
-      (u, v) = (places[i].to(places[i + 1]), places[j].to(places[j + 1]))
+      (a, b, c, d) = (places[i], places[i + 1], places[j], places[j + 1])
+      (is_next, is_around) = (j == i + 1, i == 0 and j == legs.size - 1)
+      if is_around and not closes { continue }
+
+      is_reversed = (legs[i].bearing.azimuth() - legs[j].bearing.azimuth()).abs() == 180 * 3600
+      if is_reversed and (is_next or is_around) { return :crosses(i + 1, j + 1) }
+
+      var gap = F64.infinity()
+      if not is_next { gap = min(b.gap_to(c, d), c.gap_to(a, b)) }
+      if not is_around { gap = min(gap, min(a.gap_to(c, d), d.gap_to(a, b))) }
 
       // The code's nine-place sines move a corner by a few millionths at most.
-      doubt = 1e-5 * (u.north.hypot(u.east) + v.north.hypot(v.east)) / u.cross(v).abs()
-      if j == i + 1 or (i == 0 and j == legs.size - 1) {
-        is_reversed = (legs[i].bearing.azimuth() - legs[j].bearing.azimuth()).abs() == 180 * 3600
-        if is_reversed and (j == i + 1 or closes) { return :crosses(i + 1, j + 1) }
+      if (gap - 0.01).abs() <= 1e-5 { return :too_close_to_call }
+      if gap < 0.01 { return :crosses(i + 1, j + 1) }
+      if is_next or is_around { continue }
 
-        // Drawn to the start, the last leg may lie along the one before, whatever its bearing.
-        if doubt >= 1.0 and u.north * v.north + u.east * v.east < 0.0 { return :too_close_to_call }
-        continue
-      }
-
-      w = places[i].to(places[j])
+      (u, v, w) = (a.to(b), c.to(d), a.to(c))
       (s, t) = (w.cross(v) / u.cross(v), w.cross(u) / u.cross(v))
-      inside = min(min(s, 1.0 - s), min(t, 1.0 - t))
-      if inside.abs() <= doubt { return :too_close_to_call }
-      if inside > 0.0 { return :crosses(i + 1, j + 1) }
+      if 0.0 < s < 1.0 and 0.0 < t < 1.0 { return :crosses(i + 1, j + 1) }
     }
   }
 
@@ -197,7 +208,7 @@ test "oblique loops with a small miss cross just where a plot of them does" (see
   expect clear >= 50 and crossed >= 50 and clear + crossed >= 380
 }
 
-// A plot can't tell a touch from a near miss, so this one counts steps on a slanted grid.
+// Those loops never touch themselves exactly, so this one counts steps on a slanted grid.
 test "a walk on any two bearings crosses just when it revisits a corner" (seed: u64) {
   var rng = random.new(seed), clear = 0
   for _ in 0..100 {
@@ -235,4 +246,49 @@ test "a walk on any two bearings crosses just when it revisits a corner" (seed: 
   }
 
   expect 0 < clear < 100
+}
+
+// On a grid of triangles, a walk can come back by other bearings than it left on. Their roundings
+// don't cancel, so its touches are drawn with a gap.
+test "a walk on a grid of triangles crosses just when it revisits a corner" (seed: u64) {
+  var rng = random.new(seed), clear = 0
+  steps = [(1, 0), (0, 1), (-1, -1)]  // each 120 degrees from the last
+  for _ in 0..100 {
+    // It starts as a triangle.
+    side = rng.between(1, 4)
+    var moves = List.filled_by(3 * side, at => at / side)
+    for _ in 0..rng.below(4) { moves.swap(rng.below(moves.size), rng.below(moves.size)) }
+
+    // Steps in the same direction make one leg, so a corner can land in the middle of it.
+    length = Length.units(rng.between(20, 80 * 10.pow(rng.below(7))))
+    var legs = List<Leg>(), seen = List<(Int, Int)>(), here = (0, 0)
+    for at, move in moves {
+      here = (here.0 + steps[move].0, here.1 + steps[move].1)
+      seen.push_unique(here)
+      if at > 0 and moves[at - 1] == move {
+        legs[legs.size - 1].distance += length
+      } else {
+        legs.push(Leg { bearing: Bearing.of_azimuth(move * 120 * 3600), distance: length })
+      }
+    }
+
+    expect (find(turned(legs, rng.below(full_turn)), true) is none) == (seen.size == moves.size)
+    if seen.size == moves.size { clear += 1 }
+  }
+
+  expect 0 < clear < 100
+}
+
+// Two triangles on one base, whose inner sides stop short of it. The gap is 0.866 of that.
+fn pinched(side: Length, short: Length) -> List<Leg> {
+  inner = side - short
+  loop_of(
+    "E {side + inner}, N 30-0-0 W {side}, S 30-0-0 W {inner}, N 30-0-0 W {inner}, S 30-0-0 W {side}"
+  )
+}
+
+test "rounding decides no gap that's 0.001 from the limit, at any size" (facing: Azimuth) {
+  side: Length = each(1, 100, 166_666)
+  expect find(turned(pinched(side, 0.010), facing), true) == Crossing { leg: 1, other_leg: 3 }
+  expect find(turned(pinched(side, 0.013), facing), true) is none
 }
