@@ -12,8 +12,9 @@ The spec is silent on these. Each says what the service does until the owner dec
   survey, another has to cite it. So a replacement can't rename, split or merge parcels.
 - **Should a parcel be known by an official number?** It's known by its name as it's typed. So
   Lot #7, or a Lot 7 with a Cyrillic o, can be sealed beside Lot 7 without citing it.
-- **How near may a loop come to itself?** Any gap passes, even a spike that's 0.0005 feet wide, and
-  rounding can open such a gap at an exact touch. A least clearance, such as 0.01, would refuse both.
+- **Is a last leg that's measured straight back along a neighbor clear of it?** Neighbors with
+  exactly opposite bearings are a crossing, since their courses retrace each other. That holds even
+  if drawing the last leg to the start swings it 0.01 clear, as in N 100; E 100; S 50; W 99.98; S 50.
 - **Should monuments be in set phrases too?** They're free words, so only the checker can catch a
   course in one that's in words ("North five degrees East"), an azimuth, misspelled or in look-alike
   letters. "Beginning at a pin and running N 5-00-00 E 20 feet to a stone" also passes, as a tie.
@@ -24,18 +25,22 @@ The spec is silent on these. Each says what the service does until the owner dec
 
 ## Rules that must always hold
 1. An angle comes back exactly as it was measured, to the second.
-2. A loop that crosses itself, or misses by more than the tolerance, goes back to the field. Nobody
-   can describe, check or seal it.
+2. A loop that's sent in goes back to the field if it misses by more than the tolerance, or crosses
+   or touches itself, whichever way it faces. Nobody can describe, check or seal it. One that's
+   within tolerance and clear of itself is never sent back.
 3. No difference between the description and the measurements gets sealed unless a checker has
    resolved it.
 4. Only a licensed surveyor seals, and what's sealed is just what they were looking at.
-5. A sealed survey never changes, and is never lost.
+5. A sealed survey never changes, and is never lost, even if its loop wouldn't pass today.
 6. A sealed survey is replaced only by a new one that cites it, and by one at most.
 
 ## Other rules
 - A miss of exactly the tolerance passes. A loop that has been accepted stays so if the tolerance
   is later tightened, and its description is held to the same one as it was.
-- Touching itself, or doubling back along a leg, counts as crossing. Only the first crossing is named.
+- Doubling back along a leg counts as crossing.
+- A loop, description, check or seal keeps the verdict that it was given, even if it wouldn't pass
+  today. But each new description is judged by today's rule, so one that follows such a loop can't
+  be checked.
 - To look for a crossing, a loop that's within tolerance has its last leg drawn to the start. So a
   slight overshoot isn't a crossing. The stored measurements are never adjusted. Nor is a crossing
   of the first leg by the last named in a loop that misses, which goes back for its miss.

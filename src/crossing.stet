@@ -1,9 +1,13 @@
-// Finds where a loop crosses itself. Touching itself counts, and so does doubling back.
+// Finds where a loop crosses itself. Coming too near itself counts, and so does doubling back.
 part proofs/crossing
 
 import json { Json }
 import ./leg { Leg }
-import ./plane { Point, offset, start }
+import ./plane { Point, grains_per_thousandth, offset, start }
+
+// How near a loop may come to itself, which is 0.01 of the survey's unit. Rounded sines move a gap
+// by less than 0.001 in the longest loop, so they can't hide a touch.
+const clearance = i128(10 * grains_per_thousandth)
 
 // Two legs that meet where they shouldn't. Legs are numbered from 1.
 pub data Crossing is Json { leg: Int, other_leg: Int }
@@ -71,8 +75,7 @@ spec fn Line.is_apart_from(self, other: Line) -> Bool {
 fn Line.side_of(self, point: Point) -> Int {
   claim result == turn(spot(@from), spot(@to), spot(point)).sign()
 
-  (ahead, aside) = (@to.minus(@from), point.minus(@from))
-  Int((i128(ahead.north) * aside.east - i128(ahead.east) * aside.north).sign())
+  Int(@to.minus(@from).cross(point.minus(@from)).sign())
 }
 
 fn Line.is_reached_by(self, other: Line) -> Bool { @side_of(other.from) * @side_of(other.to) <= 0 }
@@ -92,9 +95,23 @@ fn Line.meets(self, other: Line) -> Bool {
     and other.is_reached_by(self)
 }
 
-fn Line.is_doubled_by(self, next: Line) -> Bool {
-  @side_of(next.to) == 0 and @to.minus(@from).dot(next.to.minus(next.from)) < 0
+// Whether `point` is less than the clearance from any point of the line.
+fn Line.is_near(self, point: Point) -> Bool {
+  (ahead, aside) = (@to.minus(@from), point.minus(@from))
+  across = ahead.cross(aside)
+
+  // Most points are far to one side, which is quick to see, as the line is no longer than this sum.
+  if across.abs() > clearance * (ahead.north.abs() + ahead.east.abs()) { return false }
+
+  (along, limit) = (ahead.dot(aside), clearance * clearance)
+  if along <= 0 { return aside.squared_length() < limit }
+  if along >= ahead.squared_length() { return point.minus(@to).squared_length() < limit }
+
+  // The gap is `across` over the line's length. Squares are compared, so that no root is rounded.
+  across.mul_div(across, limit, :floor) is some(square) and square < ahead.squared_length()
 }
+
+fn Line.has_end_near(self, other: Line) -> Bool { other.is_near(@from) or other.is_near(@to) }
 
 // A loop that's within tolerance is taken to end exactly at its start. Otherwise another leg could
 // slip through the small gap there, and a figure of eight would pass.
@@ -116,17 +133,23 @@ fn lines_of(legs: [Leg], closes: Bool) -> List<Line> {
   lines
 }
 
-// Neighbors share a corner, so they clash only if one runs back along the other. That's tested by
+// The corner that neighbors share doesn't count. One that runs back along the other is found by its
 // bearing too, since closing the loop turns its last line a little.
 fn clash(legs: [Leg], lines: [Line], i: Int, j: Int) -> Bool {
   claim result or j == i + 1 or (i == 0 and j == lines.size - 1) or lines[i].is_apart_from(lines[j])
 
+  (early, late) = (lines[i], lines[j])
   if j == i + 1 {
-    legs[i].bearing.is_opposite(legs[j].bearing) or lines[i].is_doubled_by(lines[j])
+    legs[i].bearing.is_opposite(legs[j].bearing)
+      or late.is_near(early.from)
+      or early.is_near(late.to)
   } else if i == 0 and j == lines.size - 1 {
-    legs[i].bearing.is_opposite(legs[j].bearing) and lines[j].to == lines[i].from
+    late.to == early.from
+      and (legs[i].bearing.is_opposite(legs[j].bearing)
+        or late.is_near(early.to)
+        or early.is_near(late.from))
   } else {
-    lines[i].meets(lines[j])
+    early.meets(late) or early.has_end_near(late) or late.has_end_near(early)
   }
 }
 

@@ -1,7 +1,7 @@
 import random
 import ./bearing { Azimuth, Bearing, full_turn }
 import ./leg { Length }
-import ./loops { leg_of, loop_of, pentagon, turned, two_tracts }
+import ./loops { leg_of, loop_of, notch, pentagon, turned, two_tracts }
 
 fn crossing_in(text: Str, closes: Bool = true) -> (Int, Int)? {
   find(loop_of(text), closes).map(found => (found.leg, found.other_leg))
@@ -30,22 +30,55 @@ test "a corner on another leg is a crossing, whichever way the loop faces" {
   expect find(legs, true) == Crossing { leg: 1, other_leg: 3 }
 }
 
+test "a notch stops at least 0.01 short of the far side" {
+  expect crossing_in(notch(99.991)) == (1, 4)
+  expect crossing_in(notch(99.99)) is none
+}
+
+test "a spike or a sliver is too near itself, but a sharp corner isn't" {
+  expect crossing_in("E 100, N 100, S 00-00-01 E 100, E 100, S 100, W 200, N 100") == (1, 3)
+  expect crossing_in("N 00-00-01 W 100, N 00-00-01 E 100, S 200") == (1, 3)
+  expect crossing_in("N 1000, E 0.291, S 00-01-00 W 1000") is none
+}
+
+test "no leg may be drawn shorter than 0.01" {
+  expect crossing_in("N 100, E 50, N 0.009, E 50, S 100.009, W 100") == (2, 3)
+  expect crossing_in("N 100, E 50, N 0.01, E 50, S 100.01, W 100") is none
+  expect crossing_in("N 0.009, N 100, E 100, S 100.009, W 100") == (1, 2)
+
+  // The last leg is as long as it's drawn, whatever was measured.
+  expect crossing_in("N 100, E 100, S 100, W 99.991, W 0.02") == (1, 4)
+  expect crossing_in("N 100, E 100, S 100, W 99.99, W 0.001") is none
+}
+
+test "a loop that misses can be too near itself, but not by its first and last legs" {
+  expect crossing_in("{notch(99.991)}, S 5", closes: false) == (1, 4)
+  expect crossing_in("N 100, E 100, S 50, W {each("99.995", "100", "110")}", closes: false) is none
+}
+
 test "a loop may not double back, on any bearing" {
   expect crossing_in("N 17-03-59 E 100, S 17-03-59 W 33.333, S 17-03-59 W 66.667") == (1, 2)
-  expect crossing_in("N 50, N 50, S 0-0-1 E 100") == (2, 3)
-  expect crossing_in("N 66-54-28 W 437.364, N 66-54-28 W 218.692, S 66-54-32 E 656.048") == (2, 3)
-  expect crossing_in("E 100, N 100, W 99.99, N 10, S 110") == (4, 5)
+  expect crossing_in("N 50, N 50, S 0-0-1 E 100") == (1, 3)
+  expect crossing_in("N 66-54-28 W 437.364, N 66-54-28 W 218.692, S 66-54-32 E 656.048") == (1, 3)
+  expect crossing_in("E 100, N 100, W 99.99, N 10, S 110") == (3, 5)
+
+  // Drawing these last legs to the start swings them clear, but they were measured straight back.
+  expect crossing_in("E 10000, N 100, W 9999, N 1000, S 1100") == (4, 5)
   expect crossing_in("N 100, E 100, S 50, W 99.99, S 50") == (1, 5)
 }
 
 test "overshooting the start a little isn't a crossing" {
   expect crossing_in("N 100, E 100, S 99.99, W 100.01") is none
+  expect crossing_in("N 300, E 400, S 300, W 400.05") is none
 }
 
 test "a figure of eight can't slip through the gap at its start" {
-  eight = "N 100, E 100, S 100.005, W 200, S 100, E 100, N 99.99"
+  eight = "N 100, E 100, S 100.015, W 200, S 100, E 100, N 99.985"
   expect crossing_in(eight, closes: false) is none
   expect crossing_in(eight) == (4, 7)
+
+  narrower = "N 100, E 100, S 100.005, W 200, S 100, E 100, N 99.99"
+  expect crossing_in(narrower, closes: each(true, false)) == (1, 4)
 }
 
 test "the largest figures don't overflow" {

@@ -32,6 +32,11 @@ pub fn pentagon() -> Legs {
 pub const two_tracts =
   "S 84-00-00 E 200, N 24-00-00 W 100, S 36-00-00 W 100, N 24-00-00 W 100, S 36-00-00 W 100"
 
+// A square of 100, with a notch this deep from its east side toward its first leg.
+pub fn notch(depth: Length) -> Text {
+  "N 100, E 100, S 40, W {depth}, S 20, E {depth}, S 40, W 100"
+}
+
 // The same figure, facing this many seconds further clockwise.
 pub fn turned(legs: [Leg], seconds: Int) -> List<Leg> {
   legs.map(leg => Leg {

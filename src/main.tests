@@ -10,7 +10,7 @@ import ./firm {
   Firm, admin_settings, approve, crew_duties, describe, step, drafter_duties, hire, hire_firm,
   is_refused, log_in, lot_7, measure, reload, withdraw, replacing, seal, send_back,
 }
-import ./loops { two_tracts }
+import ./loops { notch, two_tracts }
 
 fn with_server(scene: fn()) { scenarios.run(main, settings: admin_settings, scene) }
 
@@ -237,6 +237,19 @@ test "no reason gets a description through that misses or crosses itself" with s
 
     doubled = describe(firm.drafter, open, "N 100, E 50, W 5, E 5, S 100, W 50")
     expect is_refused(approve(firm.checker, doubled, [1, 2]), 409, "bad_boundary")
+  })
+}
+
+test "no reason gets a description through that comes too near itself" with scenarios {
+  with_server(() => {
+    firm = hire_firm()
+    measured = measure(firm.crew, firm.crew.post("/surveys", lot_7), notch(99.99))
+    expect measured.text_at("stage") == "drafting"
+
+    drafted = describe(firm.drafter, measured, notch(99.991))
+    expect drafted.int_at("description.differences.size") == 2
+    expect drafted.json_at("description.traverse.crossing") == `{"leg":1,"other_leg":4}`
+    expect is_refused(approve(firm.checker, drafted, [1, 2]), 409, "bad_boundary")
   })
 }
 

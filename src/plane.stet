@@ -25,6 +25,11 @@ pub fn Point.dot(self, other: Point) -> i128 {
   i128(@north) * other.north + i128(@east) * other.east
 }
 
+// How far `other` leads to the right of this way, times this way's length.
+pub fn Point.cross(self, other: Point) -> i128 {
+  i128(@north) * other.east - i128(@east) * other.north
+}
+
 pub fn Point.squared_length(self) -> i128 { @dot(self) }
 
 pub fn Point.length(self) -> Int { root(@squared_length()) }
