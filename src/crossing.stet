@@ -97,6 +97,9 @@ fn Line.meets(self, other: Line) -> Bool {
 
 // Whether `point` is less than the clearance from any point of the line.
 fn Line.is_near(self, point: Point) -> Bool {
+  claim result == not is_clear_of(spot(point), spot(@from), spot(@to))
+
+  proof nearest_point_decides(spot(point), spot(@from), spot(@to))
   (ahead, aside) = (@to.minus(@from), point.minus(@from))
   across = ahead.cross(aside)
 
@@ -108,18 +111,27 @@ fn Line.is_near(self, point: Point) -> Bool {
   if along >= ahead.squared_length() { return point.minus(@to).squared_length() < limit }
 
   // The gap is `across` over the line's length. Squares are compared, so that no root is rounded.
-  across.mul_div(across, limit, :floor) is some(square) and square < ahead.squared_length()
+  prove across == turn(spot(@from), spot(@to), spot(point))
+  prove along == progress(spot(@from), spot(@to), spot(point))
+  prove ahead.squared_length() == squared_gap(spot(@from), spot(@to))
+  prove is_clear_of(spot(point), spot(@from), spot(@to))
+    == (across * across >= limit * ahead.squared_length())
+  square = across.mul_div(across, limit, :floor) else panic("it's at most the square of that sum")
+  square < ahead.squared_length()
 }
 
 fn Line.has_end_near(self, other: Line) -> Bool { other.is_near(@from) or other.is_near(@to) }
 
+spec fn is_drawing_of(lines: [Line], legs: [Leg], closes: Bool) -> Bool {
+  lines.size == legs.size and every at, line in lines {
+    spot(line.from) == corner(legs, at, closes) and spot(line.to) == corner(legs, at + 1, closes)
+  }
+}
+
 // A loop that's within tolerance is taken to end exactly at its start. Otherwise another leg could
 // slip through the small gap there, and a figure of eight would pass.
 fn lines_of(legs: [Leg], closes: Bool) -> List<Line> {
-  claim result.size == legs.size
-  claim every at, line in result {
-    spot(line.from) == corner(legs, at, closes) and spot(line.to) == corner(legs, at + 1, closes)
-  }
+  claim is_drawing_of(result, legs, closes)
 
   var lines = List<Line>(), from = start
   for at, leg in legs {
@@ -133,10 +145,30 @@ fn lines_of(legs: [Leg], closes: Bool) -> List<Line> {
   lines
 }
 
-// The corner that neighbors share doesn't count. One that runs back along the other is found by its
-// bearing too, since closing the loop turns its last line a little.
-fn clash(legs: [Leg], lines: [Line], i: Int, j: Int) -> Bool {
-  claim result or j == i + 1 or (i == 0 and j == lines.size - 1) or lines[i].is_apart_from(lines[j])
+// Whether leg i and the later leg j keep clear of each other. They're counted from 0.
+spec fn keep_clear(legs: [Leg], closes: Bool, i: Int, j: Int) -> Bool {
+  if not (0 <= i < j < legs.size) { return true }
+
+  (a, b) = (corner(legs, i, closes), corner(legs, i + 1, closes))
+  (c, d) = (corner(legs, j, closes), corner(legs, j + 1, closes))
+  (are_consecutive, are_first_and_last) = (j == i + 1, j > 1 and i == 0 and j == legs.size - 1)
+  if are_first_and_last and not closes { return true }
+
+  // The corner that neighbors share doesn't count.
+  (are_consecutive or (is_clear_of(b, c, d) and is_clear_of(c, a, b)))
+    and (are_first_and_last or (is_clear_of(a, c, d) and is_clear_of(d, a, b)))
+    and if are_consecutive or are_first_and_last {
+      not legs[i].bearing.is_opposite(legs[j].bearing)
+    } else {
+      are_apart(a, b, c, d)
+    }
+}
+
+// A neighbor that runs back along the other is found by its bearing too, since closing the loop
+// turns its last line a little.
+fn clash(legs: [Leg], closes: Bool, lines: [Line], i: Int, j: Int) -> Bool {
+  proved require 0 <= i < j < legs.size and is_drawing_of(lines, legs, closes)
+  claim result or keep_clear(legs, closes, i, j)
 
   (early, late) = (lines[i], lines[j])
   if j == i + 1 {
@@ -144,43 +176,13 @@ fn clash(legs: [Leg], lines: [Line], i: Int, j: Int) -> Bool {
       or late.is_near(early.from)
       or early.is_near(late.to)
   } else if i == 0 and j == lines.size - 1 {
-    late.to == early.from
+    closes
       and (legs[i].bearing.is_opposite(legs[j].bearing)
         or late.is_near(early.to)
         or early.is_near(late.from))
   } else {
     early.meets(late) or early.has_end_near(late) or late.has_end_near(early)
   }
-}
-
-fn first_clash(legs: [Leg], lines: [Line]) -> Crossing? {
-  require lines.size == legs.size
-  claim if result is none {
-    every j in 1..lines.size {
-      every i in 0..j { not clash(legs, lines, i, j) }
-    }
-  }
-
-  claim if result is none {
-    every j in 2..lines.size {
-      every i in 0..j - 1 {
-        (i == 0 and j == lines.size - 1) or lines[i].is_apart_from(lines[j])
-      }
-    }
-  }
-
-  claim if result is some(found) {
-    1 <= found.leg < found.other_leg <= lines.size
-      and clash(legs, lines, found.leg - 1, found.other_leg - 1)
-  }
-
-  for j in 1..lines.size {
-    for i in 0..j {
-      if clash(legs, lines, i, j) { return Crossing { leg: i + 1, other_leg: j + 1 } }
-    }
-  }
-
-  none
 }
 
 // Returns the first crossing that the crew would have walked into.
@@ -222,18 +224,17 @@ pub fn find(legs: [Leg], closes: Bool) -> Crossing? {
   }
 
   lines = lines_of(legs, closes)
-  found = first_clash(legs, lines)
+  for j in 1..lines.size {
+    invariant every later in 1..j {
+      every i in 0..later { keep_clear(legs, closes, i, later) }
+    }
 
-  // Each pair of neighbors was among the pairs searched.
-  prove if found is none {
-    every j in 1..legs.size { not clash(legs, lines, j - 1, j) }
+    for i in 0..j {
+      invariant every earlier in 0..i { keep_clear(legs, closes, earlier, j) }
+
+      if clash(legs, closes, lines, i, j) { return Crossing { leg: i + 1, other_leg: j + 1 } }
+    }
   }
 
-  // So were the first and the last, which meet at the start.
-  prove if found is none and closes and legs.size > 1 {
-    last = legs.size - 1
-    not clash(legs, lines, 0, last) and spot(lines[last].to) == spot(lines[0].from)
-  }
-
-  found
+  none
 }

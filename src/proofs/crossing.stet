@@ -1,4 +1,4 @@
-// Lemmas for the proof that `Line.meets` misses no two lines that have a point in common.
+// Lemmas for the claims of `Line.meets` and `Line.is_near`, which are about every point of a line.
 part of crossing
 
 // Above 0 if p is to the right of the line from a to b, and below 0 if it's to the left.
@@ -52,4 +52,98 @@ proof fn reaches(a: Spot, b: Spot, c: Spot, d: Spot, far: Fractions) {
 
   // The shared point is a weighted mean of c and d, and it's in line with a and b.
   prove turn(a, b, c) * (far.whole - far.second) + turn(a, b, d) * far.second == 0
+}
+
+// How far p is along the line from a to b, times the line's length.
+spec fn progress(a: Spot, b: Spot, p: Spot) -> Int {
+  (b.north - a.north) * (p.north - a.north) + (b.east - a.east) * (p.east - a.east)
+}
+
+spec fn squared_gap(a: Spot, b: Spot) -> Int { progress(a, b, b) }
+
+// Whether p is too near the point of the line that's nearest to it: a, b or one between them.
+spec fn is_near_nearest(p: Spot, a: Spot, b: Spot) -> Bool {
+  if progress(a, b, p) <= 0 { return squared_gap(a, p) < clearance * clearance }
+  if progress(a, b, p) >= squared_gap(a, b) { return squared_gap(b, p) < clearance * clearance }
+  turn(a, b, p) * turn(a, b, p) < clearance * clearance * squared_gap(a, b)
+}
+
+proof fn nearest_point_decides(p: Spot, a: Spot, b: Spot) {
+  claim is_clear_of(p, a, b) == not is_near_nearest(p, a, b)
+  claim is_clear_of(p, a, b)
+    or turn(a, b, p).abs() <= clearance * ((b.north - a.north).abs() + (b.east - a.east).abs())
+
+  (along, across, length) = (progress(a, b, p), turn(a, b, p), squared_gap(a, b))
+  prove along * along + across * across == length * squared_gap(a, p)
+  prove squared_gap(b, p) == squared_gap(a, p) - 2 * along + length
+
+  prove every far: Fraction {
+    if is_near_at(p, a, b, far) {
+      is_near_nearest(p, a, b) and across * across <= clearance * clearance * length
+    }
+  } by {
+    gap_at(p, a, b, far)
+    least_gap(squared_gap(a, p), along, length, far.part, far.whole)
+  }
+
+  if not is_clear_of(p, a, b) {
+    sum_bounds_length(across.abs(), (b.north - a.north).abs(), (b.east - a.east).abs())
+  }
+
+  nearest = if along <= 0 {
+    Fraction { part: 0, whole: 1 }
+  } else if along >= length {
+    Fraction { part: 1, whole: 1 }
+  } else {
+    Fraction { part: along, whole: length }
+  }
+
+  gap_at(p, a, b, nearest)
+  prove if is_near_nearest(p, a, b) { is_near_at(p, a, b, nearest) }
+}
+
+// The squared gap from p is a quadratic in how far along the line one goes.
+proof fn gap_at(p: Spot, a: Spot, b: Spot, far: Fraction) {
+  require far.whole > 0, 0 <= far.part <= far.whole
+  claim is_near_at(p, a, b, far)
+    == (squared_gap(a, p) * far.whole * far.whole
+        - 2 * progress(a, b, p) * far.part * far.whole
+        + squared_gap(a, b) * far.part * far.part
+      < clearance * clearance * far.whole * far.whole)
+}
+
+// If that quadratic is under the limit anywhere on the line, it's so at its least. `first` is the
+// gap at the line's first end, and both it and `length` are squared.
+proof fn least_gap(first: Int, along: Int, length: Int, s: Int, whole: Int) {
+  require whole > 0, 0 <= s <= whole, length >= 0
+  require first * whole * whole - 2 * along * s * whole + length * s * s
+    < clearance * clearance * whole * whole
+  claim if along <= 0 { first < clearance * clearance }
+  claim if along >= length { first - 2 * along + length < clearance * clearance }
+  claim if length > 0 {
+    length * first - along * along < clearance * clearance * length
+  }
+
+  gap = first * whole * whole - 2 * along * s * whole + length * s * s
+  if along >= length {
+    prove gap - (first - 2 * along + length) * whole * whole
+      == (whole - s) * (2 * (along - length) * whole + length * (whole - s))
+    prove (whole - s) * (2 * (along - length) * whole + length * (whole - s)) >= 0
+    prove (first - 2 * along + length) * (whole * whole) < clearance * clearance * (whole * whole)
+  }
+
+  if length > 0 {
+    prove length * gap - (length * first - along * along) * whole * whole
+      == (along * whole - length * s) * (along * whole - length * s)
+    prove (along * whole - length * s) * (along * whole - length * s) >= 0
+    prove length * gap < length * (clearance * clearance * whole * whole)
+    prove (length * first - along * along) * (whole * whole)
+      < clearance * clearance * length * (whole * whole)
+  }
+}
+
+proof fn sum_bounds_length(across: Int, north: Int, east: Int) {
+  require across >= 0, north >= 0, east >= 0
+  require across * across <= clearance * clearance * (north * north + east * east)
+  claim across <= clearance * (north + east)
 }
