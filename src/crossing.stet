@@ -86,9 +86,10 @@ fn overlap(a: Int, b: Int, c: Int, d: Int) -> Bool {
 
 // Whether the two have any point in common.
 fn Line.meets(self, other: Line) -> Bool {
-  claim result or @is_apart_from(other)
+  claim result == not @is_apart_from(other)
 
   proof apart_unless_straddling(spot(@from), spot(@to), spot(other.from), spot(other.to))
+  proof straddling_lines_meet(spot(@from), spot(@to), spot(other.from), spot(other.to))
   overlap(@from.north, @to.north, other.from.north, other.to.north)
     and overlap(@from.east, @to.east, other.from.east, other.to.east)
     and @is_reached_by(other)
@@ -168,7 +169,7 @@ spec fn keep_clear(legs: [Leg], closes: Bool, i: Int, j: Int) -> Bool {
 // turns its last line a little.
 fn clash(legs: [Leg], closes: Bool, lines: [Line], i: Int, j: Int) -> Bool {
   proved require 0 <= i < j < legs.size and is_drawing_of(lines, legs, closes)
-  claim result or keep_clear(legs, closes, i, j)
+  claim result == not keep_clear(legs, closes, i, j)
 
   (early, late) = (lines[i], lines[j])
   if j == i + 1 {
@@ -187,6 +188,21 @@ fn clash(legs: [Leg], closes: Bool, lines: [Line], i: Int, j: Int) -> Bool {
 
 // Returns the first crossing that the crew would have walked into.
 pub fn find(legs: [Leg], closes: Bool) -> Crossing? {
+  // One is found just when some two legs don't keep clear, and no earlier pair is passed over.
+  claim (result is none) == every j in 1..legs.size {
+    every i in 0..j { keep_clear(legs, closes, i, j) }
+  }
+
+  claim if result is some(found) {
+    (early, late) = (found.leg - 1, found.other_leg - 1)
+    0 <= early < late < legs.size
+      and not keep_clear(legs, closes, early, late)
+      and every i in 0..early { keep_clear(legs, closes, i, late) }
+      and every j in 1..late {
+        every i in 0..j { keep_clear(legs, closes, i, j) }
+      }
+  }
+
   // If none is found, legs that aren't neighbors have no point in common.
   claim if result is none {
     every j in 2..legs.size {

@@ -26,6 +26,7 @@ pub spec fn is_sound(legs: Legs, tolerance: Tolerance) -> Bool {
 pub fn judge(legs: Legs, tolerance: Tolerance) -> Traverse {
   claim result.legs == legs and result.closure.tolerance == tolerance
   claim result.passes() == is_sound(legs, tolerance)
+  claim result.crossing == crossing.find(legs, closure.closes(legs, tolerance))
 
   found = closure.of(legs, tolerance)
   closes = found.is_within_tolerance

@@ -54,6 +54,83 @@ proof fn reaches(a: Spot, b: Spot, c: Spot, d: Spot, far: Fractions) {
   prove turn(a, b, c) * (far.whole - far.second) + turn(a, b, d) * far.second == 0
 }
 
+proof fn straddling_lines_meet(a: Spot, b: Spot, c: Spot, d: Spot) {
+  claim if straddle(a, b, c, d) { not are_apart(a, b, c, d) }
+
+  if not straddle(a, b, c, d) { return }
+  whole = turn(c, d, a) - turn(c, d, b)
+  prove whole == turn(a, b, d) - turn(a, b, c)
+  if whole > 0 {
+    prove meet_at(a, b, c, d, Fractions { first: turn(c, d, a), second: -turn(a, b, c), whole })
+  } else if whole < 0 {
+    prove meet_at(a, b, c, d, Fractions {
+      first: -turn(c, d, a),
+      second: turn(a, b, c),
+      whole: -whole,
+    })
+  } else {
+    // All four ends are in line, so one of them lies on the other line.
+    an_end_is_between(a, b, c, d)
+    if is_between(c, a, b) {
+      far = fraction_to(c, a, b)
+      prove meet_at(a, b, c, d, Fractions { first: far.part, second: 0, whole: far.whole })
+    } else if is_between(d, a, b) {
+      far = fraction_to(d, a, b)
+      prove meet_at(a, b, c, d, Fractions { first: far.part, second: far.whole, whole: far.whole })
+    } else {
+      far = fraction_to(a, c, d)
+      prove meet_at(a, b, c, d, Fractions { first: 0, second: far.part, whole: far.whole })
+    }
+  }
+}
+
+spec fn is_between(p: Spot, a: Spot, b: Spot) -> Bool {
+  turn(a, b, p) == 0
+    and min(a.north, b.north) <= p.north <= max(a.north, b.north)
+    and min(a.east, b.east) <= p.east <= max(a.east, b.east)
+}
+
+// How far from a toward b a point between them is.
+spec fn fraction_to(p: Spot, a: Spot, b: Spot) -> Fraction {
+  claim if is_between(p, a, b) {
+    result.whole > 0
+      and 0 <= result.part <= result.whole
+      and (p.north - a.north) * result.whole == (b.north - a.north) * result.part
+      and (p.east - a.east) * result.whole == (b.east - a.east) * result.part
+  }
+
+  if a.north != b.north {
+    return Fraction { part: (p.north - a.north).abs(), whole: (b.north - a.north).abs() }
+  }
+
+  if a.east != b.east {
+    return Fraction { part: (p.east - a.east).abs(), whole: (b.east - a.east).abs() }
+  }
+
+  Fraction { part: 0, whole: 1 }
+}
+
+proof fn an_end_is_between(a: Spot, b: Spot, c: Spot, d: Spot) {
+  require straddle(a, b, c, d)
+  require turn(a, b, c) == 0, turn(a, b, d) == 0, turn(c, d, a) == 0, turn(c, d, b) == 0
+  claim is_between(c, a, b) or is_between(d, a, b) or is_between(a, c, d)
+
+  one_extent_decides(c, a, b)
+  one_extent_decides(d, a, b)
+  one_extent_decides(a, c, d)
+}
+
+proof fn one_extent_decides(p: Spot, a: Spot, b: Spot) {
+  require turn(a, b, p) == 0
+  claim if a.north != b.north and min(a.north, b.north) <= p.north <= max(a.north, b.north) {
+    is_between(p, a, b)
+  }
+
+  claim if a.east != b.east and min(a.east, b.east) <= p.east <= max(a.east, b.east) {
+    is_between(p, a, b)
+  }
+}
+
 // How far p is along the line from a to b, times the line's length.
 spec fn progress(a: Spot, b: Spot, p: Spot) -> Int {
   (b.north - a.north) * (p.north - a.north) + (b.east - a.east) * (p.east - a.east)
