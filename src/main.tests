@@ -394,6 +394,64 @@ test "a sealed survey is replaced only by a new one that cites it" with scenario
   })
 }
 
+// The build of commit 74149cd, which had no clearance, wrote this store. Both of its surveys have
+// `two_tracts` as their loop and their description. Lot 7 is sealed, and Lot 8 is yet to be
+// checked.
+const old_store = embed "../test/before_clearance/store/"
+
+// What that build replied for each revision, one on each line.
+const old_revisions: Str = embed "../test/before_clearance/revisions.txt"
+
+fn with_old_store(scene: fn(TestClient)) {
+  paths = old_store.map(((name, _)) => "data/{name}")
+  files = List.filled_by(paths.size, at => (paths[at][..], old_store[at].1))
+  scenarios.run(main, files: files, () => {
+    duties = `{"duties":["field_crew","drafter","checker","surveyor"],"license":"LS 1"}`
+    scene(hire(new_admin("noor"), "pat", duties).0)
+  })
+}
+
+fn survey_of(client: TestClient, lot: Int) -> Reply {
+  id = client.get("/surveys?parcel=Lot+{lot}").text_at("surveys.0.id")
+  client.get("/surveys/{id}")
+}
+
+test "a sealed survey whose loop wouldn't pass today reads back, and can be replaced"
+    with scenarios {
+  with_old_store(pat => {
+    replies = old_revisions.lines()
+    expect replies.size == 8
+    for reply in replies {
+      was = json.parse(reply)
+      path = "/surveys/{was.at("id").text()}/revisions/{was.at("revision").int()}"
+      expect pat.get(path).body == reply
+    }
+
+    sealed = survey_of(pat, lot: 7)
+    expect sealed.body == replies[4] and sealed.text_at("stage") == "sealed"
+
+    again = measure(pat, pat.post("/surveys", replacing(sealed)), two_tracts)
+    expect again.text_at("stage") == "field"
+    expect again.json_at("fieldwork.traverse.crossing") == `{"leg":1,"other_leg":3}`
+  })
+}
+
+test "a stored description keeps its verdict" with scenarios {
+  with_old_store(pat => {
+    expect seal(pat, approve(pat, survey_of(pat, lot: 8))).text_at("stage") == "sealed"
+  })
+}
+
+test "an accepted loop keeps its verdict, but a new description of it is judged anew"
+    with scenarios {
+  with_old_store(pat => {
+    stored = survey_of(pat, lot: 8)
+    redrafted = describe(pat, stored, two_tracts)
+    expect redrafted.json_at("fieldwork") == stored.json_at("fieldwork")
+    expect is_refused(approve(pat, redrafted), 409, "bad_boundary")
+  })
+}
+
 test "a character that can't be seen doesn't make a second parcel of the same name" with scenarios {
   with_server(() => {
     firm = hire_firm()

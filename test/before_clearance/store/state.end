@@ -1,0 +1,2 @@
+
+791233998 14922 16 2 4713
