@@ -1,27 +1,10 @@
 # Notes
 
 ## Open questions
-The spec is silent on these. Each says what the service does until the owner decides.
-- **What is the firm's tolerance?** It's a ratio of the miss to the perimeter. It starts at
-  1:10,000, and a surveyor can change it. A loop is judged by the one in force when it's sent in.
-- **May a sealed description differ from the measurements?** Yes, where the checker has written
-  down why, as for a distance that's kept from an old deed. It still has to close.
-- **May one person do several jobs on one survey?** Yes, if they hold those duties, since the firm
-  is small. So a drafter who is also a checker can check their own description.
-- **What makes a survey a replacement?** Being of the same parcel. Once a parcel has a sealed
-  survey, another has to cite it. So a replacement can't rename, split or merge parcels.
-- **Should a parcel be known by an official number?** It's known by its name as it's typed. So
-  Lot #7, or a Lot 7 with a Cyrillic o, can be sealed beside Lot 7 without citing it.
+The spec is silent on this. It says what the service does until the owner decides.
 - **Is a last leg that's measured straight back along a neighbor clear of it?** Neighbors with
   exactly opposite bearings are a crossing, since their courses retrace each other. That holds even
   if drawing the last leg to the start swings it 0.01 clear, as in N 100; E 100; S 50; W 99.98; S 50.
-- **Should monuments be in set phrases too?** They're free words, so only the checker can catch a
-  course in one that's in words ("North five degrees East"), an azimuth, misspelled or in look-alike
-  letters. "Beginning at a pin and running N 5-00-00 E 20 feet to a stone" also passes, as a tie.
-- **Must every draft be kept?** Each revision is kept whole, in memory, with no quota. An ordinary
-  survey takes about 13 KB. But some 2,300 short redrafts of a 1,000-leg survey fill 512 MB, and then
-  seals are refused until the server gets more. The alternatives are a quota, or moving the history
-  to the store's disk tables, which are experimental and can't simply be moved back.
 
 ## Rules that must always hold
 1. An angle comes back exactly as it was measured, to the second.
@@ -35,6 +18,18 @@ The spec is silent on these. Each says what the service does until the owner dec
 6. A sealed survey is replaced only by a new one that cites it, and by one at most.
 
 ## Other rules
+- The tolerance is a ratio of the miss to the perimeter. It starts at 1:10,000, and a surveyor can
+  change it. A loop is judged by the one in force when it's sent in.
+- A difference may stand if the checker gives a reason, as for a distance that's kept from an old
+  deed. The description still has to close, and to keep clear of itself.
+- One person may do several jobs on one survey, if they hold those duties. So a drafter who is also
+  a checker can check their own description.
+- A replacement is of the same parcel, so it can't rename, split or merge parcels.
+- A parcel is known by its name, with no official number. So Lot #7, or a Lot 7 with a Cyrillic o,
+  can be sealed beside Lot 7 without citing it.
+- Monuments are in free words. A course that's disguised in one is for the checker to notice, as when
+  it's in words, an azimuth, misspelled, in look-alike letters or in the first monument.
+- Every revision is kept whole, in memory, with no quota.
 - A miss of exactly the tolerance passes. A loop that has been accepted stays so if the tolerance
   is later tightened, and its description is held to the same one as it was.
 - Doubling back along a leg counts as crossing.
