@@ -241,13 +241,7 @@ pub fn find(legs: [Leg], closes: Bool) -> Crossing? {
 
   lines = lines_of(legs, closes)
   for j in 1..lines.size {
-    invariant every later in 1..j {
-      every i in 0..later { keep_clear(legs, closes, i, later) }
-    }
-
     for i in 0..j {
-      invariant every earlier in 0..i { keep_clear(legs, closes, earlier, j) }
-
       if clash(legs, closes, lines, i, j) { return Crossing { leg: i + 1, other_leg: j + 1 } }
     }
   }

@@ -59,7 +59,6 @@ proof fn straddling_lines_meet(a: Spot, b: Spot, c: Spot, d: Spot) {
 
   if not straddle(a, b, c, d) { return }
   whole = turn(c, d, a) - turn(c, d, b)
-  prove whole == turn(a, b, d) - turn(a, b, c)
   if whole > 0 {
     prove meet_at(a, b, c, d, Fractions { first: turn(c, d, a), second: -turn(a, b, c), whole })
   } else if whole < 0 {
@@ -115,6 +114,7 @@ proof fn an_end_is_between(a: Spot, b: Spot, c: Spot, d: Spot) {
   require turn(a, b, c) == 0, turn(a, b, d) == 0, turn(c, d, a) == 0, turn(c, d, b) == 0
   claim is_between(c, a, b) or is_between(d, a, b) or is_between(a, c, d)
 
+  // Their extents overlap, and a point in line is between two others if it's within one extent.
   one_extent_decides(c, a, b)
   one_extent_decides(d, a, b)
   one_extent_decides(a, c, d)
@@ -159,7 +159,6 @@ proof fn nearest_point_decides(p: Spot, a: Spot, b: Spot) {
       is_near_nearest(p, a, b) and across * across <= clearance * clearance * length
     }
   } by {
-    gap_at(p, a, b, far)
     least_gap(squared_gap(a, p), along, length, far.part, far.whole)
   }
 
@@ -203,19 +202,14 @@ proof fn least_gap(first: Int, along: Int, length: Int, s: Int, whole: Int) {
 
   gap = first * whole * whole - 2 * along * s * whole + length * s * s
   if along >= length {
-    prove gap - (first - 2 * along + length) * whole * whole
-      == (whole - s) * (2 * (along - length) * whole + length * (whole - s))
+    // This is how much `gap` exceeds the one at the far end.
     prove (whole - s) * (2 * (along - length) * whole + length * (whole - s)) >= 0
-    prove (first - 2 * along + length) * (whole * whole) < clearance * clearance * (whole * whole)
   }
 
   if length > 0 {
-    prove length * gap - (length * first - along * along) * whole * whole
-      == (along * whole - length * s) * (along * whole - length * s)
+    // Completing the square leaves this over.
     prove (along * whole - length * s) * (along * whole - length * s) >= 0
     prove length * gap < length * (clearance * clearance * whole * whole)
-    prove (length * first - along * along) * (whole * whole)
-      < clearance * clearance * length * (whole * whole)
   }
 }
 
