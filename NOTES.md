@@ -1,18 +1,20 @@
 # Notes
 
 ## Open questions
-The spec is silent on this. It says what the service does until the owner decides.
-- **Is a last leg that's measured straight back along a neighbor clear of it?** Neighbors with
-  exactly opposite bearings are a crossing, since their courses retrace each other. That holds even
-  if drawing the last leg to the start swings it 0.01 clear, as in N 100; E 100; S 50; W 99.98; S 50.
+The spec is silent on these. Each says what the service does until the owner decides.
+- **Should a monument be refused if it speaks of a curve or an area?** It isn't, since "the corner
+  of a tract containing 5 acres" is an honest monument. So an area in a monument, or a curve there
+  with no chord bearing, isn't compared with anything, and is for the checker to notice.
+- **May a curve's chord have "a distance of"?** It may, as a straight course does.
 
 ## Rules that must always hold
 1. An angle comes back exactly as it was measured, to the second.
 2. A loop that's sent in goes back to the field if it misses by more than the tolerance, or crosses
    or touches itself, whichever way it faces. Nobody can describe, check or seal it. One that's
-   within tolerance and clear of itself is never sent back.
+   within tolerance and clear of itself is never sent back. A curve is judged by its arc, and never
+   by what only its chord would cross.
 3. No difference between the description and the measurements gets sealed unless a checker has
-   resolved it.
+   resolved it. That includes a curve and a stated area.
 4. Only a licensed surveyor seals, and what's sealed is just what they were looking at.
 5. A sealed survey never changes, and is never lost, even if its loop wouldn't pass today.
 6. A sealed survey is replaced only by a new one that cites it, and by one at most.
@@ -32,7 +34,20 @@ The spec is silent on this. It says what the service does until the owner decide
 - Every revision is kept whole, in memory, with no quota.
 - A miss of exactly the tolerance passes. A loop that has been accepted stays so if the tolerance
   is later tightened, and its description is held to the same one as it was.
-- Doubling back along a leg counts as crossing.
+- Doubling back along a leg counts as crossing. Two straight neighbors with exactly opposite
+  bearings always do, even if drawing the last leg to the start swings it 0.01 clear.
+- A curve turns through at most 330°, and its chord is within 0.02 of what its radius and arc give.
+  The miss follows the chords, and the perimeter counts the arcs.
+- A curve is drawn with its central angle between its two corners, so its drawn radius may not be
+  quite the measured one. Its share of the area goes by the measured one.
+- Neighbors with a curve among them may meet a second time, if the sliver between their meetings is
+  nowhere 0.001 wide.
+- Only a loop or a description that passes has an area. One that was stored before there were areas
+  never gets one, but a new description's stated area is compared with what its loop encloses.
+- A stated area is compared with the measured loop's, and not with that of its own courses. The
+  loop's is rounded to two places first, and then to as many as were written, counting final zeros.
+- A comma after the last "point of beginning" needs an area after it. A stated area that's too large
+  to store, which is over 900 trillion, is unreadable.
 - A loop, description, check or seal keeps the verdict that it was given, even if it wouldn't pass
   today. But each new description is judged by today's rule, so one that follows such a loop can't
   be checked.
@@ -40,7 +55,8 @@ The spec is silent on this. It says what the service does until the owner decide
   slight overshoot isn't a crossing. The stored measurements are never adjusted. Nor is a crossing
   of the first leg by the last named in a loop that misses, which goes back for its miss.
 - A suspect is one leg's distance or bearing. A wrong angle that turns all of the later legs isn't
-  looked for.
+  looked for. On a curve it's a reading of the chord, and correcting it leaves the arc as it was in
+  the perimeter. Its best fit is the chord alone, which may not suit the radius and the arc.
 - A description starts at the crew's first corner and goes the same way around. One that doesn't
   shows as many differences.
 - Courses are paired with legs in order, and only the longer list has any left over, chosen to make
