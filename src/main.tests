@@ -397,12 +397,17 @@ test "a sealed survey is replaced only by a new one that cites it" with scenario
 // The build of commit 74149cd, which had no clearance, wrote this store. Both of its surveys have
 // `two_tracts` as their loop and their description. Lot 7 is sealed, and Lot 8 is yet to be
 // checked.
-const old_store = embed "../test/before_clearance/store/"
+const before_clearance = embed "../test/before_clearance/store/"
 
 // What that build replied for each revision, one on each line.
-const old_revisions: Str = embed "../test/before_clearance/revisions.txt"
+const revisions_before_clearance: Str = embed "../test/before_clearance/revisions.txt"
 
-fn with_old_store(scene: fn(TestClient)) {
+// The build of commit 12465e3, which had no curves or areas, wrote this one. Both of its surveys
+// are 300 by 400 feet. Lot 7 is sealed, and Lot 8 is yet to be described.
+const before_curves = embed "../test/before_curves/store/"
+const revisions_before_curves: Str = embed "../test/before_curves/revisions.txt"
+
+fn with_old_store(old_store: [(Str, [u8])], scene: fn(TestClient)) {
   paths = old_store.map(((name, _)) => "data/{name}")
   files = List.filled_by(paths.size, at => (paths[at][..], old_store[at].1))
   scenarios.run(main, files: files, () => {
@@ -416,16 +421,29 @@ fn survey_of(client: TestClient, lot: Int) -> Reply {
   client.get("/surveys/{id}")
 }
 
+fn expect_revisions(client: TestClient, replies: [Str]) {
+  for reply in replies {
+    was = json.parse(reply)
+    path = "/surveys/{was.at("id").text()}/revisions/{was.at("revision").int()}"
+    expect client.get(path).body == reply
+  }
+}
+
+test "surveys from before there were curves read back as they did, with no area" with scenarios {
+  with_old_store(before_curves, pat => {
+    replies = revisions_before_curves.lines()
+    expect replies.size == 7
+    expect_revisions(pat, replies)
+    expect survey_of(pat, lot: 7).body == replies[4] and survey_of(pat, lot: 8).body == replies[6]
+  })
+}
+
 test "a sealed survey whose loop wouldn't pass today reads back, and can be replaced"
     with scenarios {
-  with_old_store(pat => {
-    replies = old_revisions.lines()
+  with_old_store(before_clearance, pat => {
+    replies = revisions_before_clearance.lines()
     expect replies.size == 8
-    for reply in replies {
-      was = json.parse(reply)
-      path = "/surveys/{was.at("id").text()}/revisions/{was.at("revision").int()}"
-      expect pat.get(path).body == reply
-    }
+    expect_revisions(pat, replies)
 
     sealed = survey_of(pat, lot: 7)
     expect sealed.body == replies[4] and sealed.text_at("stage") == "sealed"
@@ -437,14 +455,14 @@ test "a sealed survey whose loop wouldn't pass today reads back, and can be repl
 }
 
 test "a stored description keeps its verdict" with scenarios {
-  with_old_store(pat => {
+  with_old_store(before_clearance, pat => {
     expect seal(pat, approve(pat, survey_of(pat, lot: 8))).text_at("stage") == "sealed"
   })
 }
 
 test "an accepted loop keeps its verdict, but a new description of it is judged anew"
     with scenarios {
-  with_old_store(pat => {
+  with_old_store(before_clearance, pat => {
     stored = survey_of(pat, lot: 8)
     redrafted = describe(pat, stored, two_tracts)
     expect redrafted.json_at("fieldwork") == stored.json_at("fieldwork")
