@@ -14,7 +14,7 @@ pub type Reading = distance | bearing
 pub data Suspect is Json {
   leg: Int,           // Numbered from 1.
   reading: Reading,   // The one that may be wrong.
-  best_fit: Leg,      // The leg with that reading changed to close the loop as well as it can.
+  best_fit: Leg,      // The chord with that reading changed to close the loop as well as it can.
   miss: Miss,         // What the loop would then miss by.
   would_close: Bool,  // Whether that's within tolerance.
 }
@@ -37,16 +37,18 @@ fn candidates(legs: Legs, tolerance: Tolerance) -> List<Suspect> {
   (end, length) = (end_of(legs), perimeter(legs))
   var found = List<Suspect>()
   for at, leg in legs {
-    gap = offset(leg).minus(end)  // what the other legs leave for this one to span
+    chord = leg.chord()
+    gap = offset(chord).minus(end)  // what the other legs leave for this one to span
     for reading in Reading.all {
       best_fit = match reading {
-        :distance => with_best_distance(leg, gap) else continue
-        :bearing => with_best_bearing(leg, gap)
+        :distance => with_best_distance(chord, gap) else continue
+        :bearing => with_best_bearing(chord, gap)
       }
 
-      if best_fit == leg { continue }
+      if best_fit == chord { continue }
       new_end = offset(best_fit).minus(gap)
-      would_close = is_within(new_end, length - leg.distance + best_fit.distance, tolerance)
+      corrected = Leg { ..best_fit, curve: leg.curve }
+      would_close = is_within(new_end, length - leg.length() + corrected.length(), tolerance)
       found.push(Suspect { leg: at + 1, reading, best_fit, miss: miss_of(new_end), would_close })
     }
   }

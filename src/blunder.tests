@@ -1,5 +1,5 @@
 import ./closure
-import ./loops { leg_of, loop_of, pentagon }
+import ./loops { corner_lot, cul_de_sac, leg_of, loop_of, pentagon }
 
 fn named(legs: Legs, tolerance: Tolerance) -> List<(Int, Reading)> {
   suspects(legs, tolerance).map(suspect => (suspect.leg, suspect.reading))
@@ -38,6 +38,18 @@ test "a loop that never turns back still gets an answer" {
   expect suspects(loop_of("N 999999.998, N 0.001, N 0.001"), 1_000_000).size == 1
 }
 
+test "a suspect on a curve is a reading of its chord" {
+  best = suspects(loop_of(corner_lot.replace("N 45", "N 54")), 10_000)[0]
+  expect best.leg == 2 and best.reading is :bearing and best.would_close
+  expect best.best_fit == leg_of("N 45-00-00 E 35.355")
+}
+
+test "a curve's arc still counts toward the tolerance once its chord is corrected" {
+  last: Length = each(50.07, 50.08)
+  found = suspects(loop_of(cul_de_sac(last).replace("E 50", "N 50")), 10_000)
+  expect found.any(suspect => suspect.leg == 2 and suspect.would_close) == (last == 50.07)
+}
+
 type LegNumber = Int where 1 <= it <= 5
 type Misread = Length where 0 < it <= 100_000
 
@@ -58,7 +70,8 @@ test "each suspect's best fit does what it says" (drawn: List<Leg>, tolerance: T
   legs = Legs.of(loop_of("N 30, E 40, S 50") + drawn) else return
   for suspect in suspects(legs, tolerance) {
     var changed: List<Leg> = copy legs
-    changed[suspect.leg - 1] = suspect.best_fit
+    changed[suspect.leg - 1] = Leg { ..suspect.best_fit, curve: legs[suspect.leg - 1].curve }
+    expect suspect.best_fit.curve is none and changed != legs
     after = closure.of(Legs.of(changed) else continue, tolerance)
     expect after.miss == suspect.miss and after.is_within_tolerance == suspect.would_close
   }

@@ -25,11 +25,12 @@ spec fn is_small_miss(north: Int, east: Int, thousandths: Int, tolerance: Int) -
   (north * north + east * east) * (tolerance * tolerance) <= grains * grains
 }
 
+// The miss follows the chords, and the perimeter counts the arcs.
 pub spec fn closes(legs: [Leg], tolerance: Int) -> Bool {
   is_small_miss(
     legs.sum(leg => offset(leg).north),
     legs.sum(leg => offset(leg).east),
-    legs.sum(leg => leg.distance.units),
+    legs.sum(leg => (leg.curve?.arc else leg.distance).units),
     tolerance,
   )
 }

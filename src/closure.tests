@@ -1,5 +1,5 @@
 import ./leg { Distance }
-import ./loops { loop_of, pentagon }
+import ./loops { corner_lot, cul_de_sac, loop_of, pentagon, turned }
 
 test "a rectangle closes exactly" {
   closure = of(loop_of("N 100, E 50.5, S 100, W 50.5"), 1_000_000)
@@ -28,6 +28,14 @@ test "a miss of exactly the tolerance passes, and any more doesn't" {
   expect not of(loop_of("N 250.05, E 250, S 249.949, W 250"), 10_000).is_within_tolerance
 }
 
+test "the miss follows the chords, and the perimeter counts the arcs" {
+  facing = each(0..360) * 3600
+  lot = of(turned(loop_of(corner_lot), facing), 10_000)
+  expect lot.perimeter == 439.27 and lot.miss == 0.0003 and lot.is_within_tolerance
+  expect of(turned(loop_of(cul_de_sac(50.07)), facing), 10_000).is_within_tolerance
+  expect not of(turned(loop_of(cul_de_sac(50.08)), facing), 10_000).is_within_tolerance
+}
+
 test "the longest and shortest loops can be worked out" {
   straight = of(loop_of("N 45-0-0 E 999999.998, N 45-0-0 E 0.001, N 45-0-0 E 0.001"), 1_000_000)
   expect (straight.miss - 1_000_000).abs() < 0.001 and not straight.is_within_tolerance
@@ -36,17 +44,18 @@ test "the longest and shortest loops can be worked out" {
 
 test "it agrees with plain trigonometry" (drawn: List<Leg>, tolerance: Tolerance) {
   legs = Legs.of(loop_of("N 3, E 4, S 5") + drawn) else return
-  var north = 0.0, east = 0.0, length = 0.0
+  var north = 0.0, east = 0.0, chords = 0.0, length = 0.0
   for leg in legs {
     angle = (F64(leg.bearing.azimuth()) / 3600.0).to_radians()
     distance = F64(leg.distance.units) / 1000.0
     north += distance * angle.cos()
     east += distance * angle.sin()
-    length += distance
+    chords += distance
+    length += F64(leg.curve?.arc else leg.distance)
   }
 
   closure = of(legs, tolerance)
-  slack = 0.00005 + length / 1e9  // for rounding what's shown, and each sine
+  slack = 0.00005 + chords / 1e9  // for rounding what's shown, and each sine
   expect (F64(closure.north.units) / 1e4 - north).abs() <= slack
   expect (F64(closure.east.units) / 1e4 - east).abs() <= slack
 

@@ -3,10 +3,12 @@
 //     Beginning at an iron pin;
 //     thence N 00°00'00" E, 100.00 feet to a stone;
 //     thence South 45 degrees 00 minutes 00 seconds East, a distance of 141.42 feet;
+//     thence along a curve to the right having a radius of 25 feet, an arc length of 39.27 feet,
+//       and a chord of S 45-00-00 W, 35.355 feet;
 //     thence S 90-00-00 W 100 feet to the point of beginning.
 import unicode
 import ./bearing
-import ./leg { Distance, Leg, Legs, Length, Unit }
+import ./leg { Curve, Distance, Leg, Legs, Length, Unit, is_allowed_angle }
 import ./legibility { is_hidden }
 import ./scanner { Scanner }
 
@@ -17,6 +19,9 @@ pub table Problem  | advice: Literal {
   bearing          | "it needs a bearing in whole seconds, such as N 45-30-15 E"
   distance         | "it needs a distance above 0 and up to 1,000,000, to at most three places"
   unit             | "its distance must be in the survey's unit"
+  curve            | "a curve needs its turn, radius, arc length and chord, in the set phrases"
+  angle            | "its curve must turn through at most 330 degrees"
+  chord            | "its chord must be within 0.02 of what its radius and arc length give"
   monument         | "only 'to' and a monument, with no bearing or 'thence', may follow the unit"
   early_end        | "only the last course may mention the point of beginning"
   no_end           | "the last course must end with 'to the point of beginning'"
@@ -56,12 +61,12 @@ fn is_opening(clause: Str) -> Bool {
 fn parse_course(clause: Str, unit: Unit, is_last: Bool) -> Leg {
   var scanner = Scanner(clause)
   if not scanner.accept("thence") { fail Problem.thence }
+  curve = if scanner.accept("along a curve") { parse_curve(edit scanner, unit) } else { none }
   direction = bearing.scan(edit scanner) else fail Problem.bearing
   _ = scanner.accept(",")
   _ = scanner.accept("a distance of")
-  distance = scan_distance(edit scanner) else fail Problem.distance
-  if not scan_unit(edit scanner, unit) { fail Problem.unit }
-  _ = scanner.accept(",")
+  leg = Leg { bearing: direction, distance: parse_length(edit scanner, unit), curve }
+  if not leg.has_fitting_chord() { fail Problem.chord }
 
   if is_last {
     if not scanner.accept("to the {ending}") { fail Problem.no_end }
@@ -72,7 +77,29 @@ fn parse_course(clause: Str, unit: Unit, is_last: Bool) -> Leg {
     if mentions(scanner.rest, ending) { fail Problem.early_end }
   }
 
-  Leg { bearing: direction, distance }
+  leg
+}
+
+// Reads from after "along a curve" up to the chord's bearing.
+fn parse_curve(edit scanner: Scanner, unit: Unit) -> Curve {
+  is_left = scanner.accept("to the left")
+  if not is_left and not scanner.accept("to the right") { fail Problem.curve }
+  if not scanner.accept("having a radius of") { fail Problem.curve }
+  radius = parse_length(edit scanner, unit)
+  if not scanner.accept("an arc length of") { fail Problem.curve }
+  arc = parse_length(edit scanner, unit)
+  if not scanner.accept("and a chord of") { fail Problem.curve }
+
+  if not is_allowed_angle(radius, arc) { fail Problem.angle }
+  Curve { turn: if is_left { :left } else { :right }, radius, arc }
+}
+
+// Reads a distance, its unit and any comma after them.
+fn parse_length(edit scanner: Scanner, unit: Unit) -> Distance {
+  distance = scan_distance(edit scanner) else fail Problem.distance
+  if not scan_unit(edit scanner, unit) { fail Problem.unit }
+  _ = scanner.accept(",")
+  distance
 }
 
 const number_characters = ascii_set("0123456789,.")

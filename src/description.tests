@@ -1,6 +1,6 @@
 import random
 import unicode
-import ./loops { loop_of, written }
+import ./loops { corner_lot, loop_of, written }
 
 const triangle = """
   Beginning at an iron pin, N 10°00'00" E 20 feet from the section corner;
@@ -10,10 +10,18 @@ const triangle = """
   Beginning.
   """
 
-// The problem with the triangle, once `part` of it is written as `slip`.
-fn problem_with(part: Str, slip: Str) -> (Problem, Int?)? {
-  expect triangle.contains(part)
-  _ = parse(triangle.replace_first(part, slip), :feet) catch e { return (e.problem, e.course) }
+const rounded = """
+  Beginning at a pin; thence N 0-0-0 E 100 feet;
+  thence along a curve to the right having a radius of 25 feet, an arc length of 39.27 feet,
+  and a chord of N 45-00-00 E, 35.355 feet, to a stone;
+  thence N 90-0-0 E 75 feet; thence S 0-0-0 W 125 feet;
+  thence S 90-0-0 W 100 feet to the point of beginning.
+  """
+
+// The problem with the text, once `part` of it is written as `slip`.
+fn problem_with(part: Str, slip: Str, text: Str = triangle) -> (Problem, Int?)? {
+  expect text.contains(part)
+  _ = parse(text.replace_first(part, slip), :feet) catch e { return (e.problem, e.course) }
   none
 }
 
@@ -32,6 +40,28 @@ test "a slip is reported with its course" {
   expect problem_with("the Point", "a stone near the Point") == (:no_end, 3)
   expect problem_with("Beginning.", "Beginning, less the east half.") == (:no_end, 3)
   expect problem_with("fence", "fen\u{202e}ce") == (:hidden_character, none)
+}
+
+test "a curve is read in any case, with or without its commas" {
+  text: Text = each(rounded, rounded.replace(",", ""), rounded.upper_ascii())
+  expect parse(text, :feet) == loop_of(corner_lot)
+  expect problem_with("35.355", "a distance of 35.355", rounded) is none
+}
+
+test "the last course may be a curve" {
+  scrap = loop_of("N 25, E 25, S 45-00-00 W 35.36 (left 25 39.27)")
+  expect parse(written(scrap), :feet) == scrap
+}
+
+test "a slip in a curve is reported with its course" {
+  expect problem_with(each("right", "having", "length", "and"), "", rounded) == (:curve, 2)
+  expect problem_with("25 feet", "25 meters", rounded) == (:unit, 2)
+  expect problem_with("39.27 feet,", "39.27", rounded) == (:unit, 2)
+  expect problem_with("25 feet", "0 feet", rounded) == (:distance, 2)
+  expect problem_with("39.27", "39.2701", rounded) == (:distance, 2)
+  expect problem_with("39.27", "39.37", rounded) == (:chord, 2)
+  expect problem_with("39.27", "144", rounded) == (:angle, 2)
+  expect problem_with("feet;\nthence along", "feet to a pin and along", rounded) == (:monument, 1)
 }
 
 test "a distance that could be misread is refused" {
@@ -216,12 +246,20 @@ test "a description has 3 to 1,000 courses" {
   expect parse("Beginning at a pin", :feet) fails Unreadable { problem: :size, .. }
 }
 
-test "any loop that's written out reads back the same" (drawn: List<Leg>) {
+test "any loop that's written out reads back the same, if its chords fit" (drawn: List<Leg>) {
   legs = Legs.of(loop_of("N 3, E 4, S 5") + drawn) else return
-  expect parse(written(legs), :feet) == legs
+  if legs.all(leg => leg.has_fitting_chord()) {
+    expect parse(written(legs), :feet) == legs
+  } else {
+    expect parse(written(legs), :feet) fails Unreadable { problem: :chord, .. }
+  }
+
+  chords = legs.map(leg => leg.chord())
+  if Legs.of(chords) is not none { expect parse(written(chords), :feet) == chords }
 }
 
 test "no damage to a description makes the reader panic" (at: u8, cut: u8, junk: Text) {
-  damaged = "{triangle.first_bytes(at)}{junk}{triangle.last_bytes(cut)}"
+  text = each(triangle, rounded)
+  damaged = "{text.first_bytes(at)}{junk}{text.last_bytes(cut)}"
   _ = parse(damaged, :feet) catch _ { return }
 }

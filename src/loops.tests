@@ -1,10 +1,12 @@
 // Loops for the tests to share.
 import ./bearing { Bearing, full_turn }
-import ./leg { Distance, Leg, Legs, Length }
+import ./leg { Curve, Distance, Leg, Legs, Length, Turn }
 
 // Reads a leg such as "N 45-00-00 E 100.5". A due direction may be just its letter, as in "E 20".
+// A curve has its turn, radius and arc after its chord, as in "E 50 (right 50 261.8)".
 pub fn leg_of(text: Str) -> Leg {
-  (direction, distance) = text.trim().cut_last(' ')
+  (chord, curve) = text.cut('(')
+  (direction, distance) = chord.trim().cut_last(' ')
   spelled = match direction {
     "N" => "N 0-0-0 E"
     "E" => "N 90-0-0 E"
@@ -15,7 +17,19 @@ pub fn leg_of(text: Str) -> Leg {
 
   Leg {
     bearing: Bearing.read(spelled) else panic("not a bearing"),
-    distance: Length.read(distance else "") else panic("not a distance"),
+    distance: distance_of(distance else ""),
+    curve: curve.map(words => curve_of(words.trim_suffix(")"))),
+  }
+}
+
+fn distance_of(text: Str) -> Distance { Length.read(text) else panic("not a distance") }
+
+fn curve_of(text: Str) -> Curve {
+  [turn, radius, arc] = text.words().list() else panic("not a curve")
+  Curve {
+    turn: Turn.from_name(turn) else panic("not a turn"),
+    radius: distance_of(radius),
+    arc: distance_of(arc),
   }
 }
 
@@ -37,6 +51,12 @@ pub fn notch(depth: Length) -> Text {
   "N 100, E 100, S 40, W {depth}, S 20, E {depth}, S 40, W 100"
 }
 
+// A lot with one rounded corner.
+pub const corner_lot = "N 100, N 45-00-00 E 35.355 (right 25 39.27), E 75, S 125, W 100"
+
+// A street that ends in five sixths of a circle. It closes exactly if its last leg is 50.
+pub fn cul_de_sac(last: Length) -> Text { "N 200, E 50 (right 50 261.8), S 200, W {last}" }
+
 // The same figure, facing this many seconds further clockwise.
 pub fn turned(legs: [Leg], seconds: Int) -> List<Leg> {
   legs.map(leg => Leg {
@@ -47,6 +67,13 @@ pub fn turned(legs: [Leg], seconds: Int) -> List<Leg> {
 
 // A description of these legs, in feet.
 pub fn written(legs: [Leg]) -> Text {
-  courses = legs.map(leg => "thence {leg.bearing}, {leg.distance} feet")
+  courses = legs.map(leg => "thence {course_of(leg)}")
   "Beginning at an iron pin; {courses.join(" to a stake; ")} to the point of beginning."
+}
+
+fn course_of(leg: Leg) -> Text {
+  chord = "{leg.bearing}, {leg.distance} feet"
+  curve = leg.curve else return chord
+  "along a curve to the {curve.turn.name} having a radius of {curve.radius} feet, "
+    + "an arc length of {curve.arc} feet, and a chord of {chord}"
 }

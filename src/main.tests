@@ -10,7 +10,7 @@ import ./firm {
   Firm, admin_settings, approve, crew_duties, describe, step, drafter_duties, hire, hire_firm,
   is_refused, log_in, lot_7, measure, reload, withdraw, replacing, seal, send_back,
 }
-import ./loops { notch, two_tracts }
+import ./loops { corner_lot, notch, two_tracts }
 
 fn with_server(scene: fn()) { scenarios.run(main, settings: admin_settings, scene) }
 
@@ -143,6 +143,49 @@ test "a leg that can't be kept exactly is refused, and not rounded" with scenari
 
     expect crew.post(path, "\{\"revision\":1,\"legs\":[{good},{good}]}").status() == 400
     expect crew.post(path, "\{\"revision\":1,\"legs\":[{good},{good},{good}]}").status() == 200
+  })
+}
+
+test "a curve comes back as it was sent, even from the disk" with scenarios {
+  with_server(() => {
+    crew = hire_firm().crew
+    measured = measure(crew, crew.post("/surveys", lot_7), corner_lot)
+    expect measured.text_at("stage") == "drafting"
+    expect measured.json_at("fieldwork.traverse.closure.perimeter") == "439.270"
+    expect measured.json_at("fieldwork.traverse.legs.1.curve")
+      == `{"turn":"right","radius":25.000,"arc":39.270}`
+
+    power_loss()
+    start([])
+    expect reload(crew, measured).body == measured.body
+  })
+}
+
+test "a curve that's out of bounds, or doesn't fit its chord, is refused" with scenarios {
+  with_server(() => {
+    firm = hire_firm()
+    path = "/surveys/{firm.crew.post("/surveys", lot_7).text_at("id")}/loop"
+    leg =
+      `{"bearing":"N 1-2-3 E","distance":12.94,"curve":{"turn":"left","radius":25,"arc":143.989}}`
+    good = "\{\"revision\":1,\"legs\":[{leg},{leg},{leg}]}"
+    for (part, slip) in [
+      ("143.989", "143.99"),  // just over 330 degrees
+      ("143.989", "143.9881"),
+      ("12.94", "12.97"),
+      ("left", "up"),
+      ("25", "0"),
+      (`"radius":25,`, ""),
+    ] {
+      expect firm.crew.post(path, good.replace_first(part, slip)).status() == 400
+    }
+
+    expect firm.crew.post(path, good).status() == 200
+
+    misfit = corner_lot.replace("39.27", "39.37")
+    expect measure(firm.crew, firm.crew.post("/surveys", lot_7), misfit).status() == 400
+    refused = describe(firm.drafter, firm.measured(), misfit)
+    expect is_refused(refused, 422, "unreadable")
+    expect refused.text_at("message").starts_with("course 2: its chord")
   })
 }
 

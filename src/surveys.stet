@@ -80,7 +80,11 @@ fn save(edit state: State, id: Str, survey: Survey) -> Response {
   http.json_of(200, records.view(state, id, survey))
 }
 
-data NewLoop is Json { revision: Int, legs: Legs }
+type NewLegs = Legs
+  where it.all(leg => leg.has_fitting_chord()),
+    "must have each curve's chord within 0.02 of what its radius and arc give"
+
+data NewLoop is Json { revision: Int, legs: NewLegs }
 
 // A loop that fails is saved too, with its findings, and the survey stays in the field.
 fn measure(caller: SignedIn<Text>, request: Request, id: Str, new: NewLoop) -> Response {
