@@ -4,7 +4,7 @@ part proofs/comparison
 import json { Json }
 import ./leg { Leg, max_legs }
 
-pub type Kind = bearing | distance | bearing_and_distance | omitted_leg | extra_course
+pub type Kind = bearing | distance | bearing_and_distance | omitted_leg | extra_course | curve
 
 // Differences, legs and courses are each numbered from 1.
 pub data Difference is Json {
@@ -16,8 +16,12 @@ pub data Difference is Json {
   written: Leg? = none,
 }
 
-// Returns none if the two go the same way for the same distance.
+// Returns none if the two go the same way for the same distance, along the same curve if any.
 fn mismatch(leg: Leg, course: Leg) -> Kind? {
+  if leg.curve != course.curve { :curve } else { chord_mismatch(leg, course) }
+}
+
+fn chord_mismatch(leg: Leg, course: Leg) -> Kind? {
   match (leg.bearing.azimuth() == course.bearing.azimuth(), leg.distance == course.distance) {
     (true, true) => none
     (false, true) => :bearing
@@ -28,8 +32,8 @@ fn mismatch(leg: Leg, course: Leg) -> Kind? {
 
 // One pair that agrees is worth more than any number that share just a reading.
 fn likeness(a: Leg, b: Leg) -> Int {
-  match mismatch(a, b) {
-    none => max_legs + 1
+  match chord_mismatch(a, b) {
+    none if a.curve == b.curve => max_legs + 1
     some(:bearing_and_distance) => 0
     else => 1
   }
@@ -68,7 +72,9 @@ fn is_unpaired(these: [Leg], those: [Leg], is_spare: Bool) -> Bool {
 }
 
 spec fn agree(leg: Leg, course: Leg) -> Bool {
-  leg.bearing.azimuth() == course.bearing.azimuth() and leg.distance == course.distance
+  leg.bearing.azimuth() == course.bearing.azimuth()
+    and leg.distance == course.distance
+    and leg.curve == course.curve
 }
 
 pub spec fn all_agree(legs: [Leg], courses: [Leg]) -> Bool {

@@ -1,4 +1,4 @@
-import ./loops { leg_of, loop_of }
+import ./loops { corner_lot, leg_of, loop_of }
 
 const stairs = "N 10, E 20, N 30, E 40, S 40, W 60"
 
@@ -30,12 +30,37 @@ test "a wrong course isn't taken for the one that's left out later" {
     == [(:bearing_and_distance, 1, 1), (:omitted_leg, 6, none)]
 }
 
+// The differences from the corner lot, once `part` of it is written as `slip`.
+fn against_corner_lot(part: Str, slip: Str) -> List<(Kind, Int?, Int?)> {
+  differences(loop_of(corner_lot), loop_of(corner_lot.replace(part, slip)))
+    .map(it => (it.kind, it.leg, it.course))
+}
+
+test against_corner_lot {
+  "right 25", "right 25.000"                => []
+  "right", "left"                           => [(:curve, 2, 2)]
+  "right 25", "right 25.001"                => [(:curve, 2, 2)]
+  "39.27", "39.28"                          => [(:curve, 2, 2)]
+  "(right 25 39.27)", ""                    => [(:curve, 2, 2)]
+  "E 75", "E 75 (left 1000000 75)"          => [(:curve, 3, 3)]
+  "00 E 35.355 (right", "01 E 35.356 (left" => [(:curve, 2, 2)]
+  "35.355", "35.356"                        => [(:distance, 2, 2)]
+  "45-00-00", "45-00-01"                    => [(:bearing, 2, 2)]
+}
+
+test "a curve that's written straight is still paired with its leg" {
+  expect against_corner_lot("N 100, N 45-00-00 E 35.355 (right 25 39.27)", "N 45-00-00 E 35.355")
+    == [(:omitted_leg, 1, none), (:curve, 2, 1)]
+}
+
 // There are few of these, so that the two lists often have some in common.
 table Sample | text: Str {
   a          | "N 1"
   b          | "N 2"
   c          | "E 1"
   d          | "S 3"
+  e          | "N 2 (left 1 3.142)"
+  f          | "N 2 (right 1 3.142)"
 }
 
 test "applying the differences to the legs gives the courses" (xs: List<Sample>, ys: List<Sample>) {
