@@ -2,6 +2,7 @@
 part proofs/crossing
 
 import json { Json }
+import ./arc { Arc }
 import ./leg { Leg }
 import ./plane { Point, grains_per_thousandth, offset, start }
 
@@ -146,6 +147,11 @@ fn lines_of(legs: [Leg], closes: Bool) -> List<Line> {
   lines
 }
 
+// Each leg as it's drawn between its corners, for the pairs that have a curve.
+fn arcs_of(legs: [Leg], lines: [Line]) -> List<Arc> {
+  List.filled_by(legs.size, at => Arc(lines[at].from, lines[at].to, legs[at].curve))
+}
+
 // Whether leg i and the later leg j keep clear of each other. They're counted from 0.
 spec fn keep_clear(legs: [Leg], closes: Bool, i: Int, j: Int) -> Bool {
   if not (0 <= i < j < legs.size) { return true }
@@ -183,6 +189,17 @@ fn clash(legs: [Leg], closes: Bool, lines: [Line], i: Int, j: Int) -> Bool {
         or early.is_near(late.from))
   } else {
     early.meets(late) or early.has_end_near(late) or late.has_end_near(early)
+  }
+}
+
+// The same, for a pair that has a curve.
+fn arcs_clash(closes: Bool, arcs: [Arc], i: Int, j: Int) -> Bool {
+  if j == i + 1 {
+    arc.neighbors_cross(arcs[i], arcs[j])
+  } else if i == 0 and j == arcs.size - 1 {
+    closes and arc.neighbors_cross(arcs[j], arcs[i])
+  } else {
+    arc.come_near(arcs[i], arcs[j])
   }
 }
 
@@ -240,9 +257,16 @@ pub fn find(legs: [Leg], closes: Bool) -> Crossing? {
   }
 
   lines = lines_of(legs, closes)
+  arcs = arcs_of(legs, lines)
   for j in 1..lines.size {
     for i in 0..j {
-      if clash(legs, closes, lines, i, j) { return Crossing { leg: i + 1, other_leg: j + 1 } }
+      is_crossing = if legs[i].curve is none and legs[j].curve is none {
+        clash(legs, closes, lines, i, j)
+      } else {
+        arcs_clash(closes, arcs, i, j)
+      }
+
+      if is_crossing { return Crossing { leg: i + 1, other_leg: j + 1 } }
     }
   }
 

@@ -1,7 +1,9 @@
 import random
 import ./bearing { Azimuth, Bearing, full_turn }
 import ./leg { Length }
-import ./loops { leg_of, loop_of, notch, pentagon, turned, two_tracts }
+import ./loops {
+  bay, bend, corner_lot, cul_de_sac, leg_of, loop_of, notch, pentagon, scrap, turned, two_tracts,
+}
 
 fn crossing_in(text: Str, closes: Bool = true) -> (Int, Int)? {
   find(loop_of(text), closes).map(found => (found.leg, found.other_leg))
@@ -83,6 +85,84 @@ test "a figure of eight can't slip through the gap at its start" {
 
 test "the largest figures don't overflow" {
   expect crossing_in("N 45-0-0 E 499999, S 45-0-0 E 2, S 45-0-1 W 499999", closes: false) is none
+}
+
+// The crossing, which has to be the same when the loop is turned by any whole number of degrees.
+fn crossing_every_way(text: Str) -> (Int, Int)? {
+  legs = loop_of(text)
+  for degrees in 1..360 {
+    expect find(turned(legs, degrees * 3600), true) == find(legs, true)
+  }
+
+  crossing_in(text)
+}
+
+test "a curve crosses by its arc" {
+  expect crossing_every_way(corner_lot) is none
+  expect crossing_every_way(corner_lot.replace("right", "left")) is none
+  expect crossing_every_way(cul_de_sac(50)) is none
+  expect crossing_every_way(cul_de_sac(50.07)) is none
+  expect crossing_every_way(cul_de_sac(50).replace("right", "left")) == (1, 2)
+  expect crossing_every_way(bay(50.005)) == (3, 6)
+  expect crossing_every_way(bay(50.02)) is none
+  expect crossing_every_way(bay(30)) == (3, 6)
+}
+
+test "nothing crosses by a chord alone" {
+  expect crossing_every_way(bend) is none
+
+  // A notch goes through the chord of a half circle, and stops short of its arc.
+  expect crossing_every_way("E 100 (right 50 157.08), S 10, W 40, N 30, W 20, S 30, W 40, N 10")
+    is none
+}
+
+test "a curve may run back along its neighbors, but not through them" {
+  expect crossing_every_way(scrap) is none
+  expect crossing_every_way(scrap.replace("25 39.27", "24 39.75")) == (1, 3)
+
+  // These slivers are 0.0009 and 0.0011 wide.
+  expect crossing_every_way(scrap.replace("25 39.27", "24.79 39.362")) is none
+  expect crossing_every_way(scrap.replace("25 39.27", "24.768 39.372")) == (1, 3)
+}
+
+test "curves may share a circle, but no part of it" {
+  third = "173.205 (right 100 209.44)"
+  expect crossing_every_way("N {third}, S 60-0-0 E {third}, S 60-0-0 W {third}") is none
+  expect crossing_every_way("N {third}, S 173.205 (left 100 209.44), E 5, S 45-0-0 W 7, N 5")
+    == (1, 2)
+
+  two_thirds = "173.205 (right 100 418.879)"
+  expect crossing_every_way("N {two_thirds}, S 60-0-0 W {two_thirds}, S 60-0-0 E 173.205") == (1, 2)
+}
+
+test "a gap of exactly 0.01 from a curve passes" {
+  expect crossing_in("N 100, E 100 (right 50 157.08), E 0.01, S 100, W 100.01") is none
+  expect crossing_in("N 100, E 100 (right 50 157.08), E 0.009, S 100, W 100.009") == (2, 3)
+}
+
+test "a curved last leg is drawn to the start, and is no neighbor of the first if the loop misses" {
+  // Its chord is drawn 0.02 longer than it was measured, which makes the bay 0.01 deeper.
+  deepened = "E 20, S 50.015, W 140.02, N 50.015, E 20, E 100 (left 50 157.08)"
+  expect crossing_in(deepened) == (3, 6) and crossing_in(deepened, closes: false) is none
+  expect crossing_in(scrap.replace("25 39.27", "24 39.75"), closes: false) == (2, 3)
+
+  // Here it's drawn as a point.
+  expect crossing_in("N 100, E 100, S 100, W 100, W 0.02 (left 0.01 0.031)") == (1, 4)
+}
+
+test "the flattest and the sharpest curves are judged in the longest loops" {
+  // This curve's center is a million units away, and it sags by 0.05.
+  flat = "N 400000, E 20, E 632.456 (left 1000000 632.456), E 20"
+  expect crossing_every_way("{flat}, S 0.059, W 652.456, S 399999.941, W 20") == (3, 6)
+  expect crossing_every_way("{flat}, S 0.061, W 652.456, S 399999.939, W 20") is none
+
+  // A tiny curve turns back along the first leg, and then through it by 0.0015.
+  expect crossing_every_way(
+    "N 499000, S 45-0-0 E 0.071 (left 0.05 0.079), E 10, S 498999.95, W 10.05"
+  ) is none
+  expect crossing_every_way(
+    "N 499000, S 31-0-0 E 0.071 (left 0.05 0.079), E 10, S 498999.939, W 10.037"
+  ) == (1, 2)
 }
 
 // The model looks for a shared point, by solving a + s (b - a) = c + t (d - c) for s and t.

@@ -1,6 +1,6 @@
 import random
 import unicode
-import ./loops { corner_lot, loop_of, written }
+import ./loops { corner_lot, loop_of, scrap, written }
 
 const triangle = """
   Beginning at an iron pin, N 10°00'00" E 20 feet from the section corner;
@@ -49,8 +49,7 @@ test "a curve is read in any case, with or without its commas" {
 }
 
 test "the last course may be a curve" {
-  scrap = loop_of("N 25, E 25, S 45-00-00 W 35.36 (left 25 39.27)")
-  expect parse(written(scrap), :feet) == scrap
+  expect parse(written(loop_of(scrap)), :feet) == loop_of(scrap)
 }
 
 test "a slip in a curve is reported with its course" {

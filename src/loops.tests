@@ -57,6 +57,17 @@ pub const corner_lot = "N 100, N 45-00-00 E 35.355 (right 25 39.27), E 75, S 125
 // A street that ends in five sixths of a circle. It closes exactly if its last leg is 50.
 pub fn cul_de_sac(last: Length) -> Text { "N 200, E 50 (right 50 261.8), S 200, W {last}" }
 
+// A half circle of radius 50 that's cut into one side of a lot this deep.
+pub fn bay(depth: Length) -> Text {
+  "N {depth}, E 20, E 100 (left 50 157.08), E 20, S {depth}, W 140"
+}
+
+// A half turn of a road that's 10 wide. Its chords all overlap.
+pub const bend = "E 200 (right 100 314.159), W 10, W 180 (left 90 282.743), W 10"
+
+// What's cut from a street corner. Its curve runs back along both of its neighbors.
+pub const scrap = "N 25, E 25, S 45-00-00 W 35.36 (left 25 39.27)"
+
 // The same figure, facing this many seconds further clockwise.
 pub fn turned(legs: [Leg], seconds: Int) -> List<Leg> {
   legs.map(leg => Leg {
