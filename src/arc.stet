@@ -4,7 +4,7 @@
 // float to place well, so nothing here uses one. An arc is known by its middle and its curvature,
 // and a straight leg is an arc that has none.
 import ./leg { Curve }
-import ./plane { Point, grains_per_thousandth }
+import ./plane { Point, grains_per_unit }
 
 // The clearance is 0.01. A float's error mustn't fail a gap of exactly that.
 const least_gap = 0.01 - 1e-8
@@ -16,8 +16,8 @@ const least_sliver = 0.001
 data Place { north: F64, east: F64 }
 
 fn place_of(point: Point) -> Place {
-  grains_per_unit = F64(1_000 * grains_per_thousandth)
-  Place { north: F64(point.north) / grains_per_unit, east: F64(point.east) / grains_per_unit }
+  unit = F64(grains_per_unit)
+  Place { north: F64(point.north) / unit, east: F64(point.east) / unit }
 }
 
 // Where it leads to go `along` in the direction `ahead`, and then `aside` to the right.

@@ -10,7 +10,7 @@ import ./firm {
   Firm, admin_settings, approve, crew_duties, describe, step, drafter_duties, hire, hire_firm,
   is_refused, log_in, lot_7, measure, reload, withdraw, replacing, seal, send_back,
 }
-import ./loops { corner_lot, notch, two_tracts }
+import ./loops { corner_lot, cul_de_sac, notch, two_tracts }
 
 fn with_server(scene: fn()) { scenarios.run(main, settings: admin_settings, scene) }
 
@@ -158,6 +158,27 @@ test "a curve comes back as it was sent, even from the disk" with scenarios {
     power_loss()
     start([])
     expect reload(crew, measured).body == measured.body
+  })
+}
+
+test "only a loop or a description that passes has an area" with scenarios {
+  with_server(() => {
+    firm = hire_firm()
+    missed = measure(firm.crew, firm.crew.post("/surveys", lot_7), cul_de_sac(50.08))
+    expect missed.text_at("stage") == "field" and not missed.contains("area")
+
+    inward = cul_de_sac(50).replace("right", "left")
+    crossed = measure(firm.crew, missed, inward)
+    expect crossed.text_at("stage") == "field" and not crossed.contains("area")
+    expect crossed.json_at("fieldwork.traverse.crossing") == `{"leg":1,"other_leg":2}`
+
+    measured = measure(firm.crew, crossed, cul_de_sac(50.07))
+    expect measured.json_at("fieldwork.traverse.area") == "17627.52"
+
+    slipped = describe(firm.drafter, measured, inward)
+    expect not slipped.json_at("description.traverse").contains("area")
+    expect is_refused(approve(firm.checker, slipped, [1, 2]), 409, "bad_boundary")
+    expect describe(firm.drafter, slipped).json_at("description.traverse.area") == "5000.00"
   })
 }
 

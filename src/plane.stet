@@ -7,6 +7,7 @@ import ./bearing { Bearing, quarter_turn }
 import ./leg { Leg }
 
 pub const grains_per_thousandth = 1_000_000_000
+pub const grains_per_unit = 1_000 * grains_per_thousandth
 
 // A position relative to the loop's start, or the way from one position to another.
 pub data Point { north: Int, east: Int }
