@@ -1,4 +1,4 @@
-// The area that a loop encloses.
+// The area that a loop encloses, and the one that a description states.
 import ./leg { Curve, Legs }
 import ./plane { grains_per_thousandth, grains_per_unit, offset, start }
 
@@ -33,4 +33,25 @@ pub fn of(legs: Legs) -> Area {
 
   hundredths = twice.abs().div_round(2 * square_grains_per_hundredth, :half_up) else never
   Area.units(Int(hundredths))
+}
+
+// `size` is in the square of the survey's unit.
+pub table AreaUnit | size: Int {
+  square_feet      | 1
+  acres            | 43_560
+  square_meters    | 1
+  hectares         | 10_000
+}
+
+// An area in the unit that a description chose.
+pub type Figure = Decimal(4)
+pub type Places = Int where 0 <= it <= 4
+
+// `places` counts final zeros, so 0.2840 is held to more than 0.284 is.
+pub data StatedArea { figure: Figure, places: Places, unit: AreaUnit }
+
+// What the figure should be for that area, in this unit and to this many places.
+pub fn StatedArea.figure_for(self, area: Area) -> Figure {
+  Figure.units(area.units * 100).div_to_places(@unit.size, @places, :half_up)
+    else panic("a loop's area is far from the largest figure")
 }

@@ -45,3 +45,18 @@ test "a curve adds what bulges out and takes off what bulges in, whichever way i
 
   expect area_of(cul_de_sac(50.07)) == 17_627.52
 }
+
+fn restated(area: Area, unit: AreaUnit, places: Places) -> Figure {
+  StatedArea { figure: 1, places, unit }.figure_for(area)
+}
+
+test restated {
+  12_365.84, :acres, 3         => 0.284
+  12_365.84, :acres, 4         => 0.2839
+  12_365.84, :square_feet, 0   => 12_366
+  12_365.84, :square_meters, 4 => 12_365.84
+  12_450, :hectares, 2         => 1.25
+  12_449.99, :hectares, 2      => 1.24  // It isn't rounded to 1.2450 first.
+  21_780, :acres, 0            => 1
+  21_779.99, :acres, 0         => 0
+}

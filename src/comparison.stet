@@ -1,10 +1,18 @@
-// Lists the differences between a description's courses and the measured legs.
+// Lists the differences between a description and the measurements.
 part proofs/comparison
 
 import json { Json }
+import ./area { Area, Figure, StatedArea }
 import ./leg { Leg, max_legs }
 
-pub type Kind = bearing | distance | bearing_and_distance | omitted_leg | extra_course | curve
+pub type Kind =
+  | bearing
+  | distance
+  | bearing_and_distance
+  | omitted_leg
+  | extra_course
+  | curve
+  | area
 
 // Differences, legs and courses are each numbered from 1.
 pub data Difference is Json {
@@ -14,6 +22,8 @@ pub data Difference is Json {
   measured: Leg? = none,
   course: Int? = none,
   written: Leg? = none,
+  measured_area: Figure? = none,
+  written_area: Figure? = none,
 }
 
 // Returns none if the two go the same way for the same distance, along the same curve if any.
@@ -200,4 +210,18 @@ pub fn differences(legs: [Leg], courses: [Leg]) -> List<Difference> {
   }
 
   found
+}
+
+// The differences of the courses, and then of the stated area, if that isn't the measured one.
+pub fn all_differences(
+  legs: [Leg],
+  measured: Area,
+  courses: [Leg],
+  stated: StatedArea?,
+) -> List<Difference> {
+  listed = differences(legs, courses)
+  written = stated else return listed
+  (measured_area, written_area) = (written.figure_for(measured), written.figure)
+  if measured_area == written_area { return listed }
+  listed + [Difference { number: listed.size + 1, kind: :area, measured_area, written_area }]
 }

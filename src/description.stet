@@ -5,8 +5,9 @@
 //     thence South 45 degrees 00 minutes 00 seconds East, a distance of 141.42 feet;
 //     thence along a curve to the right having a radius of 25 feet, an arc length of 39.27 feet,
 //       and a chord of S 45-00-00 W, 35.355 feet;
-//     thence S 90-00-00 W 100 feet to the point of beginning.
+//     thence S 90-00-00 W 100 feet to the point of beginning, containing 0.2 acres, more or less.
 import unicode
+import ./area { AreaUnit, Figure, Places, StatedArea }
 import ./bearing
 import ./leg { Curve, Distance, Leg, Legs, Length, Unit, is_allowed_angle }
 import ./legibility { is_hidden }
@@ -25,6 +26,9 @@ pub table Problem  | advice: Literal {
   monument         | "only 'to' and a monument, with no bearing or 'thence', may follow the unit"
   early_end        | "only the last course may mention the point of beginning"
   no_end           | "the last course must end with 'to the point of beginning'"
+  area             | "its area must be a number above 0, to at most four places"
+  area_unit        | "its area must be in square feet or acres, or for meters, square meters or hectares"
+  after_area       | "only 'more or less' may follow its area"
   size             | "it must have 3 to 1,000 courses, at most 1,000,000 long in all"
 }
 
@@ -33,23 +37,33 @@ pub data Unreadable { problem: Problem, course: Int? = none }
 
 const ending = "point of beginning"
 
-pub fn parse(text: Str, unit: Unit) -> Legs {
+// What a description says.
+pub data Boundary { courses: Legs, area: StatedArea? }
+
+pub fn parse(text: Str, unit: Unit) -> Boundary {
   // A reader would see "thence" in a word that has one of these inside it, and the parser wouldn't.
   if text.chars.any(c => is_hidden(c)) { fail Unreadable { problem: :hidden_character } }
 
   clauses = text.split(';').list()
   if not is_opening(clauses[0]) { fail Unreadable { problem: :beginning } }
 
-  var courses = List<Leg>()
+  var courses = List<Leg>(), stated: StatedArea? = none
   for course in 1..clauses.size {
-    leg = parse_course(clauses[course], unit, is_last: course == clauses.size - 1) catch problem {
+    var scanner = Scanner(clauses[course])
+    is_last = course == clauses.size - 1
+    leg = parse_course(edit scanner, unit, is_last) catch problem {
       fail Unreadable { problem, course }
     }
 
     courses.push(leg)
+    if is_last and scanner.rest is not ("" | ".") {
+      _ = scanner.accept_any([",", "."])
+      if not scanner.accept("containing") { fail Unreadable { problem: :no_end, course } }
+      stated = parse_area(edit scanner, unit) catch problem { fail Unreadable { problem } }
+    }
   }
 
-  Legs.of(courses) else fail Unreadable { problem: :size }
+  Boundary { courses: Legs.of(courses) else fail Unreadable { problem: :size }, area: stated }
 }
 
 // The first monument may be tied to another by a bearing, which is no part of the boundary.
@@ -58,8 +72,8 @@ fn is_opening(clause: Str) -> Bool {
   scanner.accept("beginning at") and not scanner.is_done() and not mentions(scanner.rest, "thence")
 }
 
-fn parse_course(clause: Str, unit: Unit, is_last: Bool) -> Leg {
-  var scanner = Scanner(clause)
+// In the last course, it stops after the point of beginning.
+fn parse_course(edit scanner: Scanner, unit: Unit, is_last: Bool) -> Leg {
   if not scanner.accept("thence") { fail Problem.thence }
   curve = if scanner.accept("along a curve") { parse_curve(edit scanner, unit) } else { none }
   direction = bearing.scan(edit scanner) else fail Problem.bearing
@@ -70,8 +84,6 @@ fn parse_course(clause: Str, unit: Unit, is_last: Bool) -> Leg {
 
   if is_last {
     if not scanner.accept("to the {ending}") { fail Problem.no_end }
-    _ = scanner.accept(".")
-    if not scanner.is_done() { fail Problem.no_end }
   } else if not scanner.is_done() {
     if not scanner.accept("to") or not is_monument(scanner.rest) { fail Problem.monument }
     if mentions(scanner.rest, ending) { fail Problem.early_end }
@@ -120,6 +132,33 @@ fn scan_unit(edit scanner: Scanner, unit: Unit) -> Bool {
   match unit {
     :feet => scanner.accept_any(["feet", "foot"])
     :meters => scanner.accept_any(["meters", "meter", "metres", "metre"])
+  }
+}
+
+// Reads from after "containing" to the end of the description.
+fn parse_area(edit scanner: Scanner, unit: Unit) -> StatedArea {
+  plain = without_commas(scanner.run_of(number_characters)) else fail Problem.area
+  figure = Figure.read(plain) else fail Problem.area
+  places = Places.of(plain.cut('.').1?.size else 0) else fail Problem.area
+  if figure <= 0 { fail Problem.area }
+
+  area_unit = scan_area_unit(edit scanner, unit) else fail Problem.area_unit
+  _ = scanner.accept(",")
+  _ = scanner.accept("more or less")
+  _ = scanner.accept(".")
+  if not scanner.is_done() { fail Problem.after_area }
+  StatedArea { figure, places, unit: area_unit }
+}
+
+fn scan_area_unit(edit scanner: Scanner, unit: Unit) -> AreaUnit? {
+  if scanner.accept("square") {
+    if not scan_unit(edit scanner, unit) { return none }
+    return if unit is :feet { :square_feet } else { :square_meters }
+  }
+
+  match unit {
+    :feet => if scanner.accept_any(["acres", "acre"]) { :acres } else { none }
+    :meters => if scanner.accept_any(["hectares", "hectare"]) { :hectares } else { none }
   }
 }
 

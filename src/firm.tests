@@ -55,6 +55,13 @@ pub fn describe(client: TestClient, survey: Reply, legs: Str = rectangle) -> Rep
   step(client, "description", survey, json.object().put("text", written(loop_of(legs))))
 }
 
+// Describes the legs, and ends by stating this area.
+pub fn describe_containing(client: TestClient, survey: Reply, legs: Str, area: Str) -> Reply {
+  courses = written(loop_of(legs)).replace("feet", survey.text_at("unit"))
+  text = "{courses.trim_suffix(".")}, containing {area}"
+  step(client, "description", survey, json.object().put("text", text))
+}
+
 pub fn approve(client: TestClient, survey: Reply, resolved: [Int] = []) -> Reply {
   resolutions = resolved.map(difference => Resolution { difference, reason: "as in the 1952 deed" })
   step(client, "check", survey, json.object().put("resolutions", resolutions))

@@ -7,8 +7,8 @@ import server/access_test { Customer }
 import server/request_search
 import server/scenarios { Reply, TestClient, anonymous, power_loss, start }
 import ./firm {
-  Firm, admin_settings, approve, crew_duties, describe, step, drafter_duties, hire, hire_firm,
-  is_refused, log_in, lot_7, measure, reload, withdraw, replacing, seal, send_back,
+  Firm, admin_settings, approve, crew_duties, describe, describe_containing, step, drafter_duties,
+  hire, hire_firm, is_refused, log_in, lot_7, measure, reload, withdraw, replacing, seal, send_back,
 }
 import ./loops { corner_lot, cul_de_sac, notch, two_tracts }
 
@@ -317,6 +317,79 @@ test "no reason gets a description through that comes too near itself" with scen
   })
 }
 
+test "a stated area is compared to as many places as it has" with scenarios {
+  with_server(() => {
+    firm = hire_firm()
+    var draft = describe(
+      firm.drafter,
+      measure(firm.crew, firm.crew.post("/surveys", lot_7), corner_lot),
+      corner_lot,
+    )
+    expect draft.json_at("description.differences") == "[]"
+    for area in ["0.284 acres, more or less.", "12,366 square feet", "12365.8400 square feet"] {
+      draft = describe_containing(firm.drafter, draft, corner_lot, area)
+      expect draft.json_at("description.differences") == "[]"
+    }
+
+    draft = describe_containing(firm.drafter, draft, corner_lot, "0.2840 acres")
+    expect draft.json_at("description.differences")
+      == `[{"number":1,"kind":"area","measured_area":0.2839,"written_area":0.2840}]`
+    expect is_refused(approve(firm.checker, draft), 409, "unresolved")
+
+    metric = describe_containing(firm.drafter, draft, corner_lot, "0.115 hectares")
+    expect is_refused(metric, 422, "unreadable")
+
+    // This is the area of the courses as they're written, and not the one that was measured.
+    inward = describe_containing(
+      firm.drafter,
+      draft,
+      corner_lot.replace("right", "left"),
+      "12,009 square feet",
+    )
+    expect inward.json_at("description.differences.1.measured_area") == "12366.0000"
+  })
+}
+
+test "a curve and an area that differ are sealed only with a reason for each" with scenarios {
+  with_server(() => {
+    firm = hire_firm()
+    measured = measure(firm.crew, firm.crew.post("/surveys", lot_7), corner_lot)
+    slipped = corner_lot.replace("39.27", "39.28")
+    draft = describe_containing(firm.drafter, measured, slipped, "0.29 acres")
+    expect draft.json_at("description.differences.0")
+      .starts_with(`{"number":1,"kind":"curve","leg":2,`)
+    expect draft.int_at("description.differences.0.course") == 2
+    expect draft.json_at("description.differences.1")
+      == `{"number":2,"kind":"area","measured_area":0.2800,"written_area":0.2900}`
+
+    for only in [1, 2] {
+      expect is_refused(approve(firm.checker, draft, [only]), 409, "unresolved")
+    }
+
+    sealed = seal(firm.surveyor, approve(firm.checker, draft, [1, 2]))
+    expect sealed.text_at("stage") == "sealed"
+
+    power_loss()
+    start([])
+    expect reload(firm.crew, sealed).body == sealed.body
+  })
+}
+
+test "a survey in meters states its area in hectares" with scenarios {
+  with_server(() => {
+    firm = hire_firm()
+    legs = "E 150, N 83, W 150, S 83"
+    opened = firm.crew.post("/surveys", lot_7.replace("feet", "meters"))
+    measured = measure(firm.crew, opened, legs)
+    expect measured.json_at("fieldwork.traverse.area") == "12450.00"
+
+    right = describe_containing(firm.drafter, measured, legs, "1.25 hectares")
+    expect right.json_at("description.differences") == "[]"
+    wrong = describe_containing(firm.drafter, right, legs, "1.24 hectares")
+    expect wrong.text_at("description.differences.0.kind") == "area"
+  })
+}
+
 test "a check of one draft doesn't count for the next" with scenarios {
   with_server(() => {
     firm = hire_firm()
@@ -499,6 +572,17 @@ test "surveys from before there were curves read back as they did, with no area"
     expect replies.size == 7
     expect_revisions(pat, replies)
     expect survey_of(pat, lot: 7).body == replies[4] and survey_of(pat, lot: 8).body == replies[6]
+  })
+}
+
+test "a new description of a loop that has no area has its stated area compared" with scenarios {
+  with_old_store(before_curves, pat => {
+    (stored, legs) = (survey_of(pat, lot: 8), "N 300, E 400, S 300, W 400")
+    right = describe_containing(pat, stored, legs, "2.755 acres")
+    expect right.json_at("description.differences") == "[]"
+    expect right.json_at("fieldwork") == stored.json_at("fieldwork")
+    expect describe_containing(pat, right, legs, "2.76 acres").json_at("description.differences")
+      == `[{"number":1,"kind":"area","measured_area":2.7500,"written_area":2.7600}]`
   })
 }
 

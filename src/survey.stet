@@ -4,8 +4,9 @@ import error
 import json { Json }
 import unicode
 import server/store
+import ./area
 import ./closure { Tolerance }
-import ./comparison { Difference, accounts_for, all_agree, differences }
+import ./comparison { Difference, accounts_for, all_agree, all_differences }
 import ./description
 import ./leg { Legs, Unit }
 import ./legibility { plainly_typed }
@@ -143,19 +144,27 @@ pub fn Survey.described(self, text: Wording, by: Stamp) -> Survey {
       and @fieldwork is some(work)
       and result.description is some(draft)
       and draft.text == text
-      and description.parse(text, @unit) returns courses
-      and draft.traverse.legs == courses
-      and draft.differences == differences(work.traverse.legs, courses)
-      and draft.traverse.passes() == is_sound(courses, work.traverse.closure.tolerance)
+      and description.parse(text, @unit) returns written
+      and draft.traverse.legs == written.courses
+      and draft.differences == all_differences(
+        work.traverse.legs,
+        work.traverse.area else area.of(work.traverse.legs),
+        written.courses,
+        written.area,
+      )
+      and draft.traverse.passes() == is_sound(written.courses, work.traverse.closure.tolerance)
   }
 
   if @stage() is not (:drafting | :checking) { fail @wrong_stage() }
   measured = (@fieldwork else panic("it has left the field")).traverse
-  courses = description.parse(text, @unit) catch e { fail unreadable(e) }
+  written = description.parse(text, @unit) catch e { fail unreadable(e) }
+
+  // A loop that was stored before there were areas has none.
+  enclosed = measured.area else area.of(measured.legs)
   draft = Description {
     text,
-    traverse: judge(courses, measured.closure.tolerance),
-    differences: differences(measured.legs, courses),
+    traverse: judge(written.courses, measured.closure.tolerance),
+    differences: all_differences(measured.legs, enclosed, written.courses, written.area),
     by,
   }
 
