@@ -219,9 +219,38 @@ pub fn all_differences(
   courses: [Leg],
   stated: StatedArea?,
 ) -> List<Difference> {
+  claim accounts_for(result, legs, courses)
+  claim if result.is_empty() { all_agree(legs, courses) }
+
+  spec count = differences(legs, courses).size
+  claim result.size >= count and result[..count] == differences(legs, courses)
+  claim if measured >= 0 {
+    if stated is some(area) and not area.rounds_to(measured, area.figure) {
+      result.size == count + 1
+        and result[count].kind is :area
+        and result[count].written_area == area.figure
+        and result[count].measured_area is some(figure)
+        and area.rounds_to(measured, figure)
+    } else {
+      result.size == count
+    }
+  }
+
   listed = differences(legs, courses)
   written = stated else return listed
   (measured_area, written_area) = (written.figure_for(measured), written.figure)
   if measured_area == written_area { return listed }
-  listed + [Difference { number: listed.size + 1, kind: :area, measured_area, written_area }]
+
+  all = listed + [Difference { number: listed.size + 1, kind: :area, measured_area, written_area }]
+  proof listing_one_more(
+    differences(legs, courses),
+    all,
+    legs,
+    legs.size,
+    legs.size,
+    courses,
+    courses.size,
+    courses.size,
+  )
+  all
 }

@@ -17,12 +17,12 @@ pub data Crossing is Json { leg: Int, other_leg: Int }
 data Line { from: Point, to: Point }
 
 // A Point with no limit on its size, for claims.
-spec data Spot { north: Int, east: Int }
+pub spec data Spot { north: Int, east: Int }
 
 spec fn spot(point: Point) -> Spot { Spot { north: point.north, east: point.east } }
 
 // Where the loop is after `count` legs. One that closes ends exactly at its start.
-spec fn corner(legs: [Leg], count: Int, closes: Bool) -> Spot {
+pub spec fn corner(legs: [Leg], count: Int, closes: Bool) -> Spot {
   if count <= 0 or count > legs.size or (closes and count == legs.size) {
     return Spot { north: 0, east: 0 }
   }
@@ -147,10 +147,33 @@ fn lines_of(legs: [Leg], closes: Bool) -> List<Line> {
   lines
 }
 
+// A corner of a loop that has been drawn always fits in a Point.
+spec fn point_at(place: Spot) -> Point {
+  (low, high) = (Int.min_value(), Int.max_value())
+  fits = low <= place.north <= high and low <= place.east <= high
+  if fits { Point { north: place.north, east: place.east } } else { start }
+}
+
+spec fn drawn_arc(legs: [Leg], closes: Bool, at: Int) -> Arc {
+  opaque
+  (from, to) = (corner(legs, at, closes), corner(legs, at + 1, closes))
+  Arc(point_at(from), point_at(to), legs.get(at)?.curve)
+}
+
+spec fn are_arcs_of(arcs: [Arc], legs: [Leg], closes: Bool) -> Bool {
+  arcs.size == legs.size
+    and every at in 0..arcs.size { identical(arcs[at], drawn_arc(legs, closes, at)) }
+}
+
 // Each leg as it's drawn between its corners, for the pairs that have a curve.
-fn arcs_of(legs: [Leg], lines: [Line]) -> List<Arc> {
+fn arcs_of(legs: [Leg], closes: Bool) -> List<Arc> {
+  claim are_arcs_of(result, legs, closes)
+
+  lines = lines_of(legs, closes)
   List.filled_by(legs.size, at => Arc(lines[at].from, lines[at].to, legs[at].curve))
 }
+
+spec fn are_straight(a: Leg, b: Leg) -> Bool { a.curve is none and b.curve is none }
 
 // Whether leg i and the later leg j keep clear of each other. They're counted from 0.
 spec fn keep_clear(legs: [Leg], closes: Bool, i: Int, j: Int) -> Bool {
@@ -160,6 +183,14 @@ spec fn keep_clear(legs: [Leg], closes: Bool, i: Int, j: Int) -> Bool {
   (c, d) = (corner(legs, j, closes), corner(legs, j + 1, closes))
   (are_consecutive, are_first_and_last) = (j == i + 1, j > 1 and i == 0 and j == legs.size - 1)
   if are_first_and_last and not closes { return true }
+
+  // The functions for arcs work in floats, and are only tested.
+  if not are_straight(legs[i], legs[j]) {
+    (early, late) = (drawn_arc(legs, closes, i), drawn_arc(legs, closes, j))
+    if are_consecutive { return not arc.neighbors_cross(early, late) }
+    if are_first_and_last { return not arc.neighbors_cross(late, early) }
+    return not arc.come_near(early, late)
+  }
 
   // The corner that neighbors share doesn't count.
   (are_consecutive or (is_clear_of(b, c, d) and is_clear_of(c, a, b)))
@@ -175,6 +206,7 @@ spec fn keep_clear(legs: [Leg], closes: Bool, i: Int, j: Int) -> Bool {
 // turns its last line a little.
 fn clash(legs: [Leg], closes: Bool, lines: [Line], i: Int, j: Int) -> Bool {
   proved require 0 <= i < j < legs.size and is_drawing_of(lines, legs, closes)
+  proved require are_straight(legs[i], legs[j])
   claim result == not keep_clear(legs, closes, i, j)
 
   (early, late) = (lines[i], lines[j])
@@ -193,7 +225,11 @@ fn clash(legs: [Leg], closes: Bool, lines: [Line], i: Int, j: Int) -> Bool {
 }
 
 // The same, for a pair that has a curve.
-fn arcs_clash(closes: Bool, arcs: [Arc], i: Int, j: Int) -> Bool {
+fn arcs_clash(legs: [Leg], closes: Bool, arcs: [Arc], i: Int, j: Int) -> Bool {
+  proved require 0 <= i < j < legs.size and are_arcs_of(arcs, legs, closes)
+  proved require not are_straight(legs[i], legs[j])
+  claim result == not keep_clear(legs, closes, i, j)
+
   if j == i + 1 {
     arc.neighbors_cross(arcs[i], arcs[j])
   } else if i == 0 and j == arcs.size - 1 {
@@ -220,11 +256,12 @@ pub fn find(legs: [Leg], closes: Bool) -> Crossing? {
       }
   }
 
-  // If none is found, legs that aren't neighbors have no point in common.
+  // If none is found, straight legs that aren't neighbors have no point in common.
   claim if result is none {
     every j in 2..legs.size {
       every i in 0..j - 1 {
         (i == 0 and j == legs.size - 1)
+          or not are_straight(legs[i], legs[j])
           or are_apart(
             corner(legs, i, closes),
             corner(legs, i + 1, closes),
@@ -235,35 +272,43 @@ pub fn find(legs: [Leg], closes: Bool) -> Crossing? {
     }
   }
 
-  // In a loop that closes, each corner is also clear of all but the two legs that meet there.
+  // In a loop that closes, each corner that has a straight leg is also clear of the other straight
+  // legs, apart from the two that meet there.
   claim if result is none and closes {
     every at in 0..legs.size {
       every i in 0..legs.size {
         at == i
           or at == i + 1
           or (at == 0 and i == legs.size - 1)
+          or not (are_straight(legs[i], legs[at])
+            or are_straight(legs[i], legs[if at == 0 { legs.size - 1 } else { at - 1 }]))
           or is_clear_of(corner(legs, at, true), corner(legs, i, true), corner(legs, i + 1, true))
       }
     }
   }
 
-  // And no leg runs back along the one before it, which for the first leg is the last.
+  // And no straight leg runs back along a straight one before it, which for the first is the last.
   claim if result is none {
-    every j in 1..legs.size { not legs[j - 1].bearing.is_opposite(legs[j].bearing) }
+    every j in 1..legs.size {
+      not (are_straight(legs[j - 1], legs[j]) and legs[j - 1].bearing.is_opposite(legs[j].bearing))
+    }
   }
 
-  claim if result is none and closes and legs.size > 1 {
+  claim if result is none
+      and closes
+      and legs.size > 1
+      and are_straight(legs[0], legs[legs.size - 1]) {
     not legs[0].bearing.is_opposite(legs[legs.size - 1].bearing)
   }
 
   lines = lines_of(legs, closes)
-  arcs = arcs_of(legs, lines)
+  arcs = arcs_of(legs, closes)
   for j in 1..lines.size {
     for i in 0..j {
       is_crossing = if legs[i].curve is none and legs[j].curve is none {
         clash(legs, closes, lines, i, j)
       } else {
-        arcs_clash(closes, arcs, i, j)
+        arcs_clash(legs, closes, arcs, i, j)
       }
 
       if is_crossing { return Crossing { leg: i + 1, other_leg: j + 1 } }
