@@ -405,3 +405,17 @@ test "rounding decides no gap that's 0.001 from the limit, at any size" (facing:
   expect find(turned(pinched(side, 0.010), facing), true) == Crossing { leg: 1, other_leg: 3 }
   expect find(turned(pinched(side, 0.013), facing), true) is none
 }
+
+// A huge triangle, with a bulb in its base that stops short of leg 9. The bulb is the last leg, and
+// turns through 330 degrees, so it magnifies the rounding of all the others.
+fn bulb(gap: Length) -> List<Leg> {
+  triangle = "S 10, E 200000, N 30-0-0 W 330000, S 30-0-0 W 330000, E 129000"
+  height = gap + 206.591
+  around = "N 300, E 1000, S {300 - height}, W 200, S {height}, E 148.236, N 10"
+  loop_of("{triangle}, {around}, E 51.764 (right 100 575.958)")
+}
+
+test "rounding decides no gap from a curve that's 0.004 from the limit" (facing: Azimuth) {
+  expect find(turned(bulb(0.006), facing), true) == Crossing { leg: 9, other_leg: 13 }
+  expect find(turned(bulb(0.014), facing), true) is none
+}
