@@ -44,9 +44,11 @@ pub fn Leg.has_fitting_chord(self) -> Bool {
 }
 
 // A loop of a million feet is far too large to be treated as flat. The limit also keeps every
-// position on the plane within an Int.
+// position on the plane within an Int. It counts arcs, so that takes a limit on their chords too.
 pub type Legs = List<Leg>
-  where is_loop_sized(it), "must be 3 to 1,000 legs, at most 1,000,000 long in all"
+  where is_loop_sized(it), "must be 3 to 1,000 legs, at most 1,000,000 long in all",
+    it.all(leg => leg.distance <= leg.length() + 0.02),
+    "can't have a chord that's over 0.02 longer than its arc"
 
 pub const max_legs = 1_000
 

@@ -24,3 +24,9 @@ test "the limit on a loop's length counts its arcs" {
   expect perimeter(legs) == 1_000_000
   expect Legs.of(legs + [leg_of("W 0.001")]) is none
 }
+
+// These would end too far away for a Point.
+test "long chords can't get past that limit on short arcs" {
+  expect Legs.of(List.filled(10, leg_of("S 1000000 (left 0.001 0.001)"))) is none
+  expect Legs.of(List.filled(10, leg_of("S 10.019 (left 1000000 10)"))) is not none
+}

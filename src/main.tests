@@ -193,6 +193,7 @@ test "a curve that's out of bounds, or doesn't fit its chord, is refused" with s
       ("143.989", "143.99"),  // just over 330 degrees
       ("143.989", "143.9881"),
       ("12.94", "12.97"),
+      ("12.94", "1000000"),
       ("left", "up"),
       ("25", "0"),
       (`"radius":25,`, ""),
