@@ -2,10 +2,11 @@
 
 ## Open questions
 The spec is silent on these. Each says what the service does until the owner decides.
-- **Should a monument be refused if it speaks of a curve or an area?** It isn't, since "the corner
-  of a tract containing 5 acres" is an honest monument. So an area in a monument, or a curve there
-  with no chord bearing, isn't compared with anything, and is for the checker to notice.
-- **May a curve's chord have "a distance of"?** It may, as a straight course does.
+- **May a withdrawn survey's name be corrected?** It may not, since a withdrawn survey takes no other
+  step. It gets `wrong_stage`, as a sealed one does, and stays listed under its mistyped name.
+- **What if the right name is that of a parcel with a sealed survey?** The correction gets
+  `must_cite`, since it can't add a citation, and the survey could never be sealed without one. So
+  that slip is still cured only by withdrawing the survey, and opening one that cites.
 
 ## Rules that must always hold
 1. An angle comes back exactly as it was measured, to the second.
@@ -18,6 +19,9 @@ The spec is silent on these. Each says what the service does until the owner dec
 4. Only a licensed surveyor seals, and what's sealed is just what they were looking at.
 5. A sealed survey never changes, and is never lost, even if its loop wouldn't pass today.
 6. A sealed survey is replaced only by a new one that cites it, and by one at most.
+7. Correcting a name never loses or alters anyone's work.
+8. A name changes only by a correction, and the record always shows who made it, and what the name
+   was before.
 
 ## Other rules
 - The tolerance is a ratio of the miss to the perimeter. It starts at 1:10,000, and a surveyor can
@@ -26,11 +30,17 @@ The spec is silent on these. Each says what the service does until the owner dec
   deed. The description still has to close, and to keep clear of itself.
 - One person may do several jobs on one survey, if they hold those duties. So a drafter who is also
   a checker can check their own description.
-- A replacement is of the same parcel, so it can't rename, split or merge parcels.
+- A replacement is of the same parcel, so it can't rename, split or merge parcels. Its name can be
+  corrected only in case or spacing, and any other correction gets `bad_citation`.
+- A correction is refused if a survey couldn't be opened now with that name and the same citation,
+  even if only its case changes. It's tested for its revision, its stage, its name and then its
+  citation, though a name that's blank, too long or has a control character gets its 400 first.
+- A correction that a later one has replaced stays in the survey's past revisions.
 - A parcel is known by its name, with no official number. So Lot #7, or a Lot 7 with a Cyrillic o,
   can be sealed beside Lot 7 without citing it.
 - Monuments are in free words. A course that's disguised in one is for the checker to notice, as when
   it's in words, an azimuth, misspelled, in look-alike letters or in the first monument.
+- A monument may speak of a curve or an area, as in "the corner of a tract containing 5 acres".
 - Every revision is kept whole, in memory, with no quota.
 - A miss of exactly the tolerance passes. A loop that has been accepted stays so if the tolerance
   is later tightened, and its description is held to the same one as it was.
@@ -76,7 +86,8 @@ The spec is silent on these. Each says what the service does until the owner dec
 - A name that differs from a sealed survey's only in the style of its dashes or quotes, as O’Neil
   does from O'Neil, is refused. A search finds both, and a replacement uses the sealed spelling.
 - Several surveys of a parcel may be under way. The first to be sealed wins, and the others can
-  then never be sealed, since a citation can't be edited.
+  then never be sealed as that parcel, since a citation can't be edited. One that cites nothing can
+  still have its name corrected to another parcel's, and be sealed as that.
 - The admin isn't a surveyor unless given that duty, but can give it to anyone, themselves included.
 - Nobody can reset a forgotten password, since they could then seal as its owner. The admin
   disables the account, for good, and invites the person under a new name.
