@@ -5,14 +5,23 @@ import ./person { Duty }
 import ./state { State }
 import ./survey { Seal, Stamp }
 
-pub type Action = open | measure | describe | check | send_back | seal | withdraw | set_tolerance
+pub type Action =
+  | open
+  | measure
+  | describe
+  | check
+  | send_back
+  | seal
+  | withdraw
+  | rename
+  | set_tolerance
 
 table may(duty: Duty, action: Action) -> Bool {
-  :field_crew | :open or :measure    => true
-  :drafter    | :describe            => true
-  :checker    | :check or :send_back => true
-  :surveyor   | :open or :send_back or :seal or :withdraw or :set_tolerance => true
-  _           | _                    => false
+  :field_crew | :open or :measure or :rename => true
+  :drafter    | :describe                    => true
+  :checker    | :check or :send_back         => true
+  :surveyor   | :open or :send_back or :seal or :withdraw or :rename or :set_tolerance => true
+  _           | _                            => false
 }
 
 // Fails with 403 unless the person making this change may take the action. It reads their duties

@@ -79,6 +79,10 @@ pub fn withdraw(client: TestClient, survey: Reply) -> Reply {
   step(client, "withdraw", survey, json.object().put("reason", "the client canceled"))
 }
 
+pub fn rename(client: TestClient, survey: Reply, parcel: Str) -> Reply {
+  step(client, "rename", survey, json.object().put("parcel", parcel))
+}
+
 pub fn Firm.checked(self, opening: Str = lot_7) -> Reply {
   approve(@checker, describe(@drafter, @measured(opening)))
 }

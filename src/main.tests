@@ -9,6 +9,7 @@ import server/scenarios { Reply, TestClient, anonymous, power_loss, start }
 import ./firm {
   Firm, admin_settings, approve, crew_duties, describe, describe_containing, step, drafter_duties,
   hire, hire_firm, is_refused, log_in, lot_7, measure, reload, withdraw, replacing, seal, send_back,
+  rename,
 }
 import ./loops { corner_lot, cul_de_sac, notch, two_tracts }
 
@@ -467,6 +468,8 @@ test "nothing changes a sealed survey" with scenarios {
       send_back(firm.surveyor, sealed, "drafter"),
       seal(firm.surveyor, sealed),
       withdraw(firm.surveyor, sealed),
+      rename(firm.surveyor, sealed, "Lot 17"),
+      rename(firm.crew, sealed, "LOT 7"),
     ]
 
     expect attempts.all(reply => is_refused(reply, 409, "wrong_stage"))
@@ -751,6 +754,7 @@ test "a withdrawn survey goes no further, and doesn't hold up its parcel" with s
     expect withdrawn.text_at("stage") == "withdrawn"
     expect is_refused(seal(firm.surveyor, withdrawn), 409, "wrong_stage")
     expect is_refused(send_back(firm.checker, withdrawn, "field"), 409, "wrong_stage")
+    expect is_refused(rename(firm.crew, withdrawn, "Lot 17"), 409, "wrong_stage")
     expect seal(firm.surveyor, firm.checked()).status() == 200
   })
 }
@@ -773,6 +777,121 @@ test "surveys are listed by stage and by parcel, a page at a time" with scenario
 
     next = firm.drafter.get("/surveys?limit=3").text_at("next")
     expect firm.drafter.get("/surveys?from={next}").text_at("surveys.0.id") == other.text_at("id")
+  })
+}
+
+test "the crew corrects a mistyped name" with scenarios {
+  with_server(() => {
+    (crew, id) = hire(log_in("admin"), "cruz", crew_duties)
+    opened = crew.post("/surveys", named("Lot 71"))
+    renamed = rename(crew, opened, "Lot 17")
+    expect renamed.status() == 200 and renamed.text_at("id") == opened.text_at("id")
+    expect renamed.int_at("revision") == 2 and renamed.text_at("stage") == "field"
+    expect renamed.text_at("parcel") == "Lot 17" and renamed.text_at("renamed.from") == "Lot 71"
+    expect renamed.text_at("renamed.by.person") == id
+    expect renamed.text_at("renamed.by.name") == "cruz"
+  })
+}
+
+const lot_71_legs = "N 00-00-00 E 300, N 90-00-00 E 400, S 00-00-00 E 300, N 90-00-00 W 400"
+
+fn measured_lot_71(crew: TestClient) -> Reply {
+  measure(crew, crew.post("/surveys", named("Lot 71")), lot_71_legs)
+}
+
+test "a checked survey keeps its work when it's renamed, and is sealed so" with scenarios {
+  with_server(() => {
+    firm = hire_firm()
+    slipped = lot_71_legs.replace_first("400", "400.01")
+    drafted = describe(firm.drafter, measured_lot_71(firm.crew), slipped)
+    checked = approve(firm.checker, drafted, [1])
+    renamed = rename(firm.surveyor, checked, "Lot 17")
+    expect renamed.int_at("revision") == 5 and renamed.text_at("stage") == "sealing"
+    for work in ["opened", "fieldwork", "description", "check"] {
+      expect renamed.json_at(work) == checked.json_at(work)
+    }
+
+    expect is_refused(seal(firm.surveyor, checked), 409, "out_of_date")
+    sealed = seal(firm.surveyor, renamed)
+    expect sealed.text_at("stage") == "sealed" and sealed.text_at("parcel") == "Lot 17"
+    expect sealed.json_at("renamed") == renamed.json_at("renamed")
+
+    power_loss()
+    start([])
+    expect reload(firm.crew, sealed).body == sealed.body
+    expect is_refused(firm.crew.post("/surveys", named("Lot 17")), 409, "must_cite")
+    expect firm.crew.post("/surveys", named("Lot 71")).status() == 201
+  })
+}
+
+// One field of each survey in a list.
+fn listed(client: TestClient, path: Str, field: Str) -> List<Text> {
+  page = client.get(path)
+  List.filled_by(page.int_at("surveys.size"), at => page.text_at("surveys.{at}.{field}"))
+}
+
+test "a renamed survey is listed in its old place, and found by its new name alone" with scenarios {
+  with_server(() => {
+    crew = hire_firm().crew
+    opened = ["Lot 71", "Lot 17", "Lot 9"].map(name => crew.post("/surveys", named(name)))
+    expect rename(crew, opened[0], "Lot 17").status() == 200
+    if each(false, true) { start([]) }
+
+    for path in ["/surveys", "/surveys?stage=field"] {
+      expect listed(crew, path, "parcel") == ["Lot 17", "Lot 17", "Lot 9"]
+    }
+
+    expect listed(crew, "/surveys?parcel=lot+17", "id") == opened[..2].map(it => it.text_at("id"))
+    expect listed(crew, "/surveys?parcel=Lot+71", "id").is_empty()
+  })
+}
+
+test "a second correction replaces the first, which stays in the history" with scenarios {
+  with_server(() => {
+    crew = hire_firm().crew
+    opened = crew.post("/surveys", named("lot  17"))
+    third = rename(crew, rename(crew, opened, "Lot 17"), "Lot 17A")
+    expect third.int_at("revision") == 3 and third.text_at("renamed.from") == "Lot 17"
+
+    history = "/surveys/{opened.text_at("id")}/revisions"
+    (first, second) = (crew.get("{history}/1"), crew.get("{history}/2"))
+    expect second.text_at("parcel") == "Lot 17" and second.text_at("renamed.from") == "lot  17"
+    expect first.text_at("parcel") == "lot  17" and not first.contains("renamed")
+
+    untidy = " PEN\u{303}A\u{a0} 17 "
+    expect rename(crew, third, untidy).text_at("parcel") == untidy
+  })
+}
+
+test "a refused correction changes nothing" with scenarios {
+  with_server(() => {
+    firm = hire_firm()
+    opened = firm.crew.post("/surveys", named("Lot 71"))
+    measured = measure(firm.crew, opened, lot_71_legs)
+    for other in [firm.drafter, firm.checker, log_in("admin")] {
+      expect is_refused(rename(other, measured, "Lot 17"), 403, "not_your_duty")
+    }
+
+    expect is_refused(rename(firm.crew, opened, "Lot 17"), 409, "out_of_date")
+    for name in ["Lot 71", "", " ", "a".repeat(201), "Lot\u{200b} 17", "Lot\n17"] {
+      expect rename(firm.crew, measured, name).status() == 400
+    }
+
+    expect reload(firm.crew, measured).body == measured.body
+    expect firm.crew.post("/surveys/none/rename", `{"revision":2,"parcel":"Lot 17"}`).status()
+      == 404
+  })
+}
+
+test "a correction outlasts a send-back, and a send-back outlasts a correction" with scenarios {
+  with_server(() => {
+    firm = hire_firm()
+    renamed = rename(firm.crew, measured_lot_71(firm.crew), "Lot 17")
+    returned = send_back(firm.checker, renamed, "field")
+    expect returned.text_at("parcel") == "Lot 17" and not returned.contains("fieldwork")
+    expect returned.json_at("renamed") == renamed.json_at("renamed")
+    expect rename(firm.crew, returned, "Lot 9").json_at("sent_back")
+      == returned.json_at("sent_back")
   })
 }
 
@@ -914,6 +1033,7 @@ fn set_up_firm(name: Str) -> Customer {
   _ = describe(firm.drafter, firm.measured(again))
   _ = send_back(firm.checker, firm.checked(again), "drafter")
   _ = withdraw(firm.surveyor, firm.measured(again))
+  _ = rename(firm.crew, firm.measured(again), "{name}'s Lot")
   _ = firm.surveyor.put("/tolerance", `{"tolerance":10000}`)
 
   Customer {
@@ -921,7 +1041,10 @@ fn set_up_firm(name: Str) -> Customer {
     staff: [admin],
     staff_only: ["POST PUT DELETE /people/*"],
     refused: [
-      (firm.crew, "POST PUT /surveys/:id/* /tolerance except /surveys/:id/loop"),
+      (
+        firm.crew,
+        "POST PUT /surveys/:id/* /tolerance except /surveys/:id/loop /surveys/:id/rename",
+      ),
       (firm.drafter, "POST PUT /surveys/* /tolerance except /surveys/:id/description"),
       (
         firm.checker,

@@ -206,14 +206,33 @@ pub State is saved_state.Stored {
     // The unit is what a description was read in, and the citation is what a seal replaces.
     same_subject = surveys.all_changes(before.surveys, (_, was, now) => {
       earlier = was else return true
-      now is some(later)
-        and later.parcel == earlier.parcel
-        and later.unit == earlier.unit
-        and later.replaces == earlier.replaces
+      now is some(later) and later.unit == earlier.unit and later.replaces == earlier.replaces
     })
 
-    kept_same_subject = tx.keeps_rule("a survey keeps its parcel, unit and citation", same_subject)
+    kept_same_subject = tx.keeps_rule("a survey keeps its unit and citation", same_subject)
     proved require kept_same_subject
+
+    only_corrected = surveys.all_changes(before.surveys, (_, was, now) => {
+      survey = now else return true
+      earlier = was else return survey.renamed is none
+      if survey.parcel == earlier.parcel { return survey.renamed == earlier.renamed }
+      survey.renamed is some(renamed)
+        and renamed.from == earlier.parcel
+        and before.is_own_stamp(tx, renamed.by, [:field_crew, :surveyor])
+    })
+
+    kept_only_corrected =
+      tx.keeps_rule("a survey shows who last changed its name, and from what", only_corrected)
+    proved require kept_only_corrected
+
+    work_is_untouched = surveys.all_changes(before.surveys, (_, was, now) => {
+      (some(earlier), some(survey)) = (was, now) else return true
+      survey.parcel == earlier.parcel or survey.is_renamed_copy_of(earlier)
+    })
+
+    kept_work_is_untouched =
+      tx.keeps_rule("correcting a name changes nothing else", work_is_untouched)
+    proved require kept_work_is_untouched
 
     by_firms_tolerance = surveys.all_changes(before.surveys, (_, was, now) => {
       work = now?.fieldwork else return true

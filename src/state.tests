@@ -2,7 +2,7 @@
 // would notice if a rule were weakened or removed.
 import json
 import ./loops { loop_of, written }
-import ./survey { Seal, SentBack, Withdrawal }
+import ./survey { Renamed, Seal, SentBack, Withdrawal }
 
 fn stamp(person: Str) -> Stamp { Stamp { person, name: person, at: Moment.epoch() } }
 
@@ -26,6 +26,8 @@ fn checked(parcel: Str, replaces: Text? = none) -> Survey {
   drafted(parcel, replaces).checked([], stamp("chen"))
 }
 
+fn corrected() -> Survey { opened("Lot 71").renamed_to("Lot 17", stamp("cruz")) }
+
 // Returns the name of the rule that `user_id` would break by this edit.
 fn broken_by(user_id: Str, make_edit: fn(edit State)) -> Text? {
   var before = State {}
@@ -38,6 +40,7 @@ fn broken_by(user_id: Str, make_edit: fn(edit State)) -> Text? {
   before.save("measured", measured("Lot 5"))
   before.save("drafted", drafted("Lot 1"))
   before.save("checked", checked("Lot 2"))
+  before.save("corrected", corrected())
   before.save("uncited", checked("Lot 3"))
   before.save("citing", checked("Lot 3", "sealed"))
   before.save("sealed", checked("Lot 3").sealed(seal_of("sam")))
@@ -199,12 +202,60 @@ test "a check can't be of one draft and stored with another" {
     == "a loop and its description can't change under a check"
 }
 
+const shows_correction = "a survey shows who last changed its name, and from what"
+
 test "a step can't rename a parcel, change its unit or add a citation" {
-  other =
-    each(opened("Lot 9"), Survey("Lot 4", :meters, none, stamp("cruz")), opened("Lot 4", "sealed"))
+  (other, rule) = each(
+    (opened("Lot 9"), shows_correction),
+    (Survey("Lot 4", :meters, none, stamp("cruz")), "a survey keeps its unit and citation"),
+    (opened("Lot 4", "sealed"), "a survey keeps its unit and citation"),
+  )
+
   next = other.measured(loop_of(rectangle), 10_000, stamp("cruz"))
-  expect broken_by("cruz", state => state.save("opened", next))
-    == "a survey keeps its parcel, unit and citation"
+  expect broken_by("cruz", state => state.save("opened", next)) == rule
+}
+
+test "a name is corrected by the crew or a surveyor, in their own name" {
+  people = ["cruz", "dana", "chen", "sam", "admin"]
+  (sender, named) = (each(people), each(people))
+  renamed = checked("Lot 2").renamed_to("Lot 9", stamp(named))
+  broken = broken_by(sender, state => state.save("checked", renamed))
+  if sender == named and sender is "cruz" | "sam" {
+    expect broken is none
+  } else {
+    expect broken == shows_correction
+  }
+}
+
+// Makes a survey that no step would, by writing `part` of its JSON as `slip`.
+fn forged(survey: Survey, part: Str, slip: Str) -> Survey {
+  honest = json.encode(survey)
+  expect honest.contains(part)
+  json.decode<Survey>(honest.replace(part, slip))
+}
+
+test "the record of a correction can't be wrong, rewritten, cleared or made up" {
+  again = corrected().renamed_to("Lot 17A", stamp("cruz"))
+  next = corrected().measured(loop_of(rectangle), 10_000, stamp("cruz"))
+  record = ",\"renamed\":{json.encode(Renamed { from: "Lot 71", by: stamp("cruz") })}"
+  expect broken_by("cruz", state => state.save("corrected", each(again, next))) is none
+
+  (id, survey) = each(
+    ("corrected", forged(again, `"from":"Lot 17"`, `"from":"Lot 71"`)),
+    ("corrected", forged(next, `"from":"Lot 71"`, `"from":"Lot 9"`)),
+    ("corrected", forged(next, record, "")),
+    ("opened", forged(corrected(), `"parcel":"Lot 17"`, `"parcel":"Lot 4"`)),
+    ("new", forged(corrected(), `"revision":2`, `"revision":1`)),
+  )
+
+  expect broken_by("cruz", state => state.save(id, survey)) == shows_correction
+}
+
+test "a correction can't bring a change to the work with it" {
+  redrafted = measured("Lot 1").described(written(loop_of(rectangle)), stamp("pat"))
+  renamed = redrafted.renamed_to("Lot 9", stamp("pat"))
+  expect broken_by("pat", state => state.save("drafted", renamed))
+    == "correcting a name changes nothing else"
 }
 
 test "the crew can't choose its own tolerance" {

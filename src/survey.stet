@@ -62,6 +62,9 @@ pub data Seal is Json { license: License, by: Stamp }
 
 pub data Withdrawal is Json { reason: Reason, by: Stamp }
 
+// `from` is the name that the survey had just before.
+pub data Renamed is Json { from: Parcel, by: Stamp }
+
 pub type Survey {
   pub readonly parcel: Parcel,
   pub readonly unit: Unit,
@@ -74,6 +77,7 @@ pub type Survey {
   pub readonly seal: Seal? = none,
   pub readonly withdrawal: Withdrawal? = none,
   pub readonly sent_back: SentBack? = none,  // shown until the next check
+  pub readonly renamed: Renamed? = none,     // the latest correction of `parcel`
 }
   // Nothing is built on a loop that has to go back to the field.
   claim if @description is not none { @fieldwork is some(work) and work.traverse.passes() }
@@ -249,6 +253,18 @@ pub fn Survey.is_sealed_copy_of(self, checked: Survey) -> Bool {
   checked.stage() is :sealing
     and @seal is not none
     and self == Survey { ..checked, revision: @revision, seal: @seal }
+}
+
+// Corrects a mistyped name.
+pub fn Survey.renamed_to(self, parcel: Parcel, by: Stamp) -> Survey {
+  if @stage() is :sealed | :withdrawn { fail @wrong_stage() }
+  if parcel == @parcel { fail error.bad_request("the survey already has that name") }
+  Survey { ..self, revision: @revision + 1, parcel, renamed: Renamed { from: @parcel, by } }
+}
+
+// Whether this is `earlier` with nothing changed but its name and the record of that.
+pub fn Survey.is_renamed_copy_of(self, earlier: Survey) -> Bool {
+  self == Survey { ..earlier, revision: @revision, parcel: @parcel, renamed: @renamed }
 }
 
 // Ends a survey that won't be sealed, as when a rival was sealed first.

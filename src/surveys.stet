@@ -15,6 +15,7 @@ pub fn add_routes(edit router: http.Router<Text>) {
   router.write("POST /surveys/:id/send-back", send_back)
   router.write("POST /surveys/:id/seal", seal)
   router.write("POST /surveys/:id/withdraw", withdraw)
+  router.write("POST /surveys/:id/rename", rename)
 
   // These have something for each of up to a thousand legs.
   router.with(http.Options { max_body: 4 << 20 }, group => {
@@ -29,7 +30,7 @@ data NewSurvey is Json { parcel: Parcel, unit: Unit, replaces: Text? }
 fn open(caller: SignedIn<Text>, request: Request, new: NewSurvey) -> Response {
   database.write(request, caller, (state, tx) => {
     survey = Survey(new.parcel, new.unit, new.replaces, access.permit(state, tx, :open))
-    check_name(new)
+    check_name(survey)
     check_citation(state, survey)
     id = tx.new_id()
     if state.surveys.has(id) { panic("a new id is in use") }
@@ -41,8 +42,8 @@ fn open(caller: SignedIn<Text>, request: Request, new: NewSurvey) -> Response {
 // A name with an invisible character would look like another parcel's, and not have to cite it.
 // This isn't in Parcel's type, so that a survey that has such a name can still be read and
 // replaced.
-fn check_name(new: NewSurvey) {
-  if new.replaces is none and new.parcel.chars.any(c => is_hidden(c)) {
+fn check_name(survey: Survey) {
+  if survey.replaces is none and survey.parcel.chars.any(c => is_hidden(c)) {
     fail error.bad_request("the parcel's name has an invisible character")
   }
 }
@@ -160,5 +161,18 @@ fn withdraw(caller: SignedIn<Text>, request: Request, id: Str, asked: Withdrawin
   database.write(request, caller, (state, tx) => {
     withdrawal = Withdrawal { reason: asked.reason, by: access.permit(state, tx, :withdraw) }
     save(edit state, id, survey_at(state, id, asked.revision).withdrawn(withdrawal))
+  })
+}
+
+data Correction is Json { revision: Int, parcel: Parcel }
+
+// The new name has to be one that the survey could be opened with now.
+fn rename(caller: SignedIn<Text>, request: Request, id: Str, correction: Correction) -> Response {
+  database.write(request, caller, (state, tx) => {
+    by = access.permit(state, tx, :rename)
+    renamed = survey_at(state, id, correction.revision).renamed_to(correction.parcel, by)
+    check_name(renamed)
+    check_citation(state, renamed)
+    save(edit state, id, renamed)
   })
 }
