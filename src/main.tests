@@ -895,6 +895,80 @@ test "a correction outlasts a send-back, and a send-back outlasts a correction" 
   })
 }
 
+test "a correction can't take a sealed parcel's name without citing it" with scenarios {
+  with_server(() => {
+    firm = hire_firm()
+    mistyped = firm.checked(named("O'Neil Tract"))
+    sealed = seal(firm.surveyor, firm.checked(named("O'Neil Tract")))
+    other = firm.checked()
+    expect is_refused(rename(firm.crew, other, "O'Neil Tract"), 409, "must_cite")
+    for survey in [other, mistyped] {
+      for name in ["o'neil  tract", "O’Neil Tract"] {
+        expect is_refused(rename(firm.crew, survey, name), 409, "must_cite")
+      }
+
+      expect reload(firm.crew, survey).body == survey.body
+    }
+
+    // A survey that had the sealed name by mistake can leave it.
+    expect seal(firm.surveyor, rename(firm.crew, mistyped, "O'Neal Tract")).status() == 200
+    expect reload(firm.crew, sealed).body == sealed.body
+  })
+}
+
+test "a replacement's name can be corrected only in case or spacing" with scenarios {
+  with_server(() => {
+    firm = hire_firm()
+    first = seal(firm.surveyor, firm.checked(named("Lot 7-A")))
+    expect seal(firm.surveyor, firm.checked(named("Lot 8"))).status() == 200
+    pending = firm.checked(replacing(first, "lot  7-a"))
+    for name in ["Lot 8", "Lot 9", "Lot 7–A", "Lot\u{200b} 7-A"] {
+      expect is_refused(rename(firm.crew, pending, name), 409, "bad_citation")
+    }
+
+    expect reload(firm.crew, pending).body == pending.body
+    second = seal(firm.surveyor, rename(firm.crew, pending, "LOT 7-A"))
+    expect reload(firm.crew, first).text_at("replaced_by") == second.text_at("id")
+  })
+}
+
+test "when two corrections race with a seal, just one of the three happens" with scenarios {
+  with_server(() => {
+    firm = hire_firm()
+    checked = firm.checked()
+    replies = simulate(only: [], () => tasks.map_index(3, i => {
+      if i == 0 { seal(firm.surveyor, checked) } else { rename(firm.crew, checked, "Lot {i}") }
+    }))
+
+    expect replies.map(reply => reply.status()).sorted() == [200, 409, 409]
+    expect replies.any(reply => reply.body == reload(firm.crew, checked).body)
+  })
+}
+
+test "a survey that an earlier build stored can be renamed, and keeps its verdicts" with scenarios {
+  with_old_store(before_clearance, pat => {
+    stored = survey_of(pat, lot: 8)
+    renamed = rename(pat, stored, "Lot 18")
+    expect_only_renamed(stored, renamed)
+
+    power_loss()
+    start([])
+    expect survey_of(pat, lot: 18).body == renamed.body
+    expect listed(pat, "/surveys?parcel=Lot+8", "id").is_empty()
+    expect_revisions(pat, revisions_before_clearance.lines())
+  })
+}
+
+fn expect_only_renamed(was: Reply, now: Reply) {
+  expect now.text_at("renamed.from") == was.text_at("parcel")
+  expect now.int_at("revision") == was.int_at("revision") + 1
+  for member in json.parse(was.body).root().entries() {
+    field = member.name
+    if field is "parcel" | "revision" | "renamed" { continue }
+    expect now.json_at(field) == was.json_at(field)
+  }
+}
+
 type Move = measure | miss | describe | approve | to_drafter | to_field | seal | withdraw
 
 // The stage that each move leads to, if it's allowed.
@@ -955,18 +1029,52 @@ fn expect_history(client: TestClient, model: [ModelSurvey]) {
   }
 }
 
+const model_names = ["Lot 7", "LOT  7", "Lot 17"]
+
+// Which of the model's two parcels has this name.
+fn parcel_number(name: Str) -> Int {
+  if name == "Lot 17" { 1 } else { 0 }
+}
+
+// `in_force` has the latest sealed survey of each parcel.
+fn try_correction(firm: Firm, edit survey: ModelSurvey, name: Str, in_force: [Int?]) {
+  latest = survey.replies.last() else panic("it was opened")
+  reply = rename(firm.crew, latest, name)
+  if survey.stage is "sealed" | "withdrawn" {
+    expect is_refused(reply, 409, "wrong_stage")
+  } else if name == latest.text_at("parcel") {
+    expect reply.status() == 400
+  } else if survey.cites != in_force[parcel_number(name)] {
+    expect is_refused(reply, 409, if survey.cites is none { "must_cite" } else { "bad_citation" })
+  } else {
+    expect reply.text_at("parcel") == name
+    expect_only_renamed(latest, reply)
+    survey.replies.push(reply)
+  }
+}
+
 test "rival surveys of a parcel agree with a model, and keep every revision" (seed: u8)
     with scenarios {
   set_time_limit(120s)
   with_server(() => {
     firm = hire_firm()
-    var rng = random.new(seed), model = List<ModelSurvey>(), in_force: Int? = none
+    var rng = random.new(seed), model = List<ModelSurvey>(), in_force: List<Int?> = [none, none]
     for turn in 0..60 {
       if turn % 8 == 0 {
-        opening: Text = if in_force is some(at) { replacing(model[at].replies[0]) } else { lot_7 }
+        opening: Text = if in_force[0] is some(at) {
+          replacing(model[at].replies[0])
+        } else {
+          lot_7
+        }
+
         opened = firm.crew.post("/surveys", opening)
-        model.push(ModelSurvey { replies: [opened], stage: "field", cites: in_force })
+        model.push(ModelSurvey { replies: [opened], stage: "field", cites: in_force[0] })
         continue
+      }
+
+      if rng.chance(0.3) {
+        (chosen, name) = (rng.below(model.size), model_names[rng.below(model_names.size)])
+        try_correction(firm, edit model[chosen], name, in_force)
       }
 
       // Most moves are the next step of a recent survey, so that some get sealed.
@@ -978,7 +1086,8 @@ test "rival surveys of a parcel agree with a model, and keep every revision" (se
       if seen < replies.size - 1 {
         expect is_refused(reply, 409, "out_of_date")
       } else if stage_after(stage, move) is some(next) {
-        if move is :seal and cites != in_force {
+        parcel = parcel_number(replies[seen].text_at("parcel"))
+        if move is :seal and cites != in_force[parcel] {
           expect is_refused(reply, 409, if cites is none { "must_cite" } else { "bad_citation" })
           continue
         }
@@ -986,7 +1095,7 @@ test "rival surveys of a parcel agree with a model, and keep every revision" (se
         expect reply.status() == 200 and reply.text_at("stage") == next
         if move is :seal {
           if cites is some(cited) { model[cited].replaced_by = at }
-          in_force = at
+          in_force[parcel] = at
         }
 
         model[at].stage = next
