@@ -257,6 +257,9 @@ pub fn Survey.is_sealed_copy_of(self, checked: Survey) -> Bool {
 
 // Corrects a mistyped name.
 pub fn Survey.renamed_to(self, parcel: Parcel, by: Stamp) -> Survey {
+  claim succeeds == (@seal is none and @withdrawal is none and parcel != @parcel)
+  claim if succeeds { result.stage() == @stage() }
+
   if @stage() is :sealed | :withdrawn { fail @wrong_stage() }
   if parcel == @parcel { fail error.bad_request("the survey already has that name") }
   Survey { ..self, revision: @revision + 1, parcel, renamed: Renamed { from: @parcel, by } }

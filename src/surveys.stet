@@ -168,6 +168,13 @@ data Correction is Json { revision: Int, parcel: Parcel }
 
 // The new name has to be one that the survey could be opened with now.
 fn rename(caller: SignedIn<Text>, request: Request, id: Str, correction: Correction) -> Response {
+  claim before State.save(_, key, saved) {
+    key == id and saved.parcel == correction.parcel and saved.revision == correction.revision + 1
+  }
+
+  // Nobody's work is stranded under a name that its citation couldn't be sealed with.
+  claim before State.save(stored, _, saved) { stored.has_right_citation(saved) }
+
   database.write(request, caller, (state, tx) => {
     by = access.permit(state, tx, :rename)
     renamed = survey_at(state, id, correction.revision).renamed_to(correction.parcel, by)
