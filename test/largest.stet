@@ -103,6 +103,8 @@ fn sealed_comb(api: web.Client, is_curved: Bool) -> Survey {
   resolutions =
     List.filled_by(1_001, at => Resolution { difference: at + 1, reason: "x".repeat(1_000) })
   survey = step(api, survey, "check", json.object().put("resolutions", resolutions), "sealing")
+  longest_name = parcel.pad_end(200, '.')
+  survey = step(api, survey, "rename", json.object().put("parcel", longest_name), "sealing")
   step(api, survey, "seal", json.object(), "sealed")
 }
 
