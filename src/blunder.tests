@@ -29,6 +29,25 @@ test "parallel legs are equally suspect" {
   expect named(loop_of("N 110, E 50, S 100, W 50"), 10_000) == [(1, :distance), (3, :distance)]
 }
 
+// Each suspect's leg, best distance and miss, where all are distances that would close the loop.
+fn closing_distances(legs: Str, tolerance: Tolerance = 10_000) -> List<(Int, Length, Miss)> {
+  found = suspects(loop_of(legs), tolerance)
+  expect found.all(suspect => suspect.reading is :distance and suspect.would_close)
+  found.map(suspect => (suspect.leg, suspect.best_fit.distance, suspect.miss))
+}
+
+test "both copies of a leg that's entered twice are suspects" {
+  expect closing_distances("N 300, E 400, E 400, S 53-07-48 W 500")
+    == [(2, 0.001, 0.0017), (3, 0.001, 0.0017)]
+  expect closing_distances("N 300, E 400, E 400, S 300, W 400")
+    == [(5, 800, 0), (2, 0.001, 0.001), (3, 0.001, 0.001)]
+}
+
+test "a short leg with 25 typed for 0.25 is the suspect" {
+  expect closing_distances("N 600, N 45-00-00 E 25, N 600, E 1600, S 53-07-48 W 1999.95")
+    == [(2, 0.001, 0.0511)]
+}
+
 test "with two blunders, the nearest fit is marked as not enough" {
   found = suspects(loop_of("N 110, E 70, S 100, W 50"), 10_000)
   expect found.size == 1 and not found[0].would_close
