@@ -1,3 +1,4 @@
+import random
 import ./closure
 import ./loops { corner_lot, cul_de_sac, leg_of, loop_of, pentagon }
 
@@ -83,6 +84,40 @@ test "any one blunder is among the suspects" (
   legs = pentagon_with(number, wrong)
   if closure.of(legs, 2_500).is_within_tolerance { return }
   expect named(legs, 2_500).has((number, reading))
+}
+
+// Short ones are as likely as long ones.
+fn any_distance(edit rng: random.Rng) -> Distance {
+  longest = 10.pow(rng.between(0, 7))
+  Length.units(rng.between(1, longest))
+}
+
+// Its last leg leads back to somewhere near the start.
+fn any_loop(edit rng: random.Rng) -> Legs {
+  var legs = List.filled_by(rng.between(3, 7), _ => Leg {
+    bearing: Bearing.of_azimuth(rng.below(full_turn)),
+    distance: any_distance(edit rng),
+  })
+
+  // It's closed, and then loses its first leg.
+  back = Point { north: 0, east: 0 }.minus(end_of(legs))
+  distance = Length.units(back.length() / 1_000_000_000 + 1)
+  legs.push(with_best_bearing(Leg { ..legs[0], distance }, back))
+  legs[1..]
+}
+
+test "one wrong distance is a suspect, whatever the loop and the tolerance" (seed: u64) {
+  var rng = random.new(seed)
+  for _ in 0..100 {
+    var legs: List<Leg> = any_loop(edit rng)
+
+    // The tightest tolerance that the right loop meets leaves its correction the least room.
+    tolerance = min(closure.of(legs, 1).precision else continue, 1_000_000)
+    at = rng.below(legs.size)
+    legs[at].distance = any_distance(edit rng)
+    if closure.of(legs, tolerance).is_within_tolerance { continue }
+    expect named(legs, tolerance).has((at + 1, :distance))
+  }
 }
 
 test "each suspect's best fit does what it says" (drawn: List<Leg>, tolerance: Tolerance) {
