@@ -1,12 +1,11 @@
 # Notes
 
 ## Open questions
-The spec is silent on these. Each says what the service does until the owner decides.
-- **May a withdrawn survey's name be corrected?** It may not, since a withdrawn survey takes no other
-  step. It gets `wrong_stage`, as a sealed one does, and stays listed under its mistyped name.
-- **What if the right name is that of a parcel with a sealed survey?** The correction gets
-  `must_cite`, since it can't add a citation, and the survey could never be sealed without one. So
-  that slip is still cured only by withdrawing the survey, and opening one that cites.
+Each says what the service does until the owner decides.
+- **What if the distance that leaves the least miss doesn't close the loop, but a longer one does?**
+  A longer loop may miss by more. At 1:10, N 300; E 249.9; S 200; W 260 passes, but not with W 249.9.
+  Trying only the least miss would then break rule 9, so the best fit is the longer distance. It takes
+  a very loose tolerance, or a loop at the very edge of one.
 
 ## Rules that must always hold
 1. An angle comes back exactly as it was measured, to the second.
@@ -22,6 +21,7 @@ The spec is silent on these. Each says what the service does until the owner dec
 7. Correcting a name never loses or alters anyone's work.
 8. A name changes only by a correction, and the record always shows who made it, and what the name
    was before.
+9. If a loop misses because of a single wrong distance, that leg is among its suspects.
 
 ## Other rules
 - The tolerance is a ratio of the miss to the perimeter. It starts at 1:10,000, and a surveyor can
@@ -35,6 +35,8 @@ The spec is silent on these. Each says what the service does until the owner dec
 - A correction is refused if a survey couldn't be opened now with that name and the same citation,
   even if only its case changes. It's tested for its revision, its stage, its name and then its
   citation, though a name that's blank, too long or has a control character gets its 400 first.
+- A withdrawn survey's name can't be corrected. It gets `wrong_stage`, as a sealed one does.
+- If the right name is a sealed parcel's, the survey has to be withdrawn, and one opened that cites.
 - A correction that a later one has replaced stays in the survey's past revisions.
 - A parcel is known by its name, with no official number. So Lot #7, or a Lot 7 with a Cyrillic o,
   can be sealed beside Lot 7 without citing it.

@@ -19,12 +19,30 @@ pub data Suspect is Json {
   would_close: Bool,  // Whether that's within tolerance.
 }
 
-// Returns none if the leg would have to run backward.
-fn with_best_distance(leg: Leg, gap: Point) -> Leg? {
+// Whether the loop is within tolerance with this leg. The other legs are `others` long in all, and
+// leave `gap` for it to span.
+fn closes_with(leg: Leg, gap: Point, others: Length, tolerance: Tolerance) -> Bool {
+  is_within(offset(leg).minus(gap), others + leg.length(), tolerance)
+}
+
+// If no leg could be this long, as when it would run backward, it's as near to that as one can be.
+fn with_distance(leg: Leg, thousandths: F64) -> Leg {
+  Leg { ..leg, distance: Length.units(thousandths.round().to_int_clamped(1, 1_000_000_000)) }
+}
+
+// The distance that leaves the least miss, unless only a longer one closes the loop. That can be so
+// at a very loose tolerance, since a longer loop may miss by more.
+fn with_best_distance(leg: Leg, gap: Point, others: Length, tolerance: Tolerance) -> Leg {
   step = direction(leg.bearing)
   thousandths =
     gap.dot(step).div_round(step.squared_length(), :half_even) else panic("no direction is zero")
-  Leg { ..leg, distance: try Distance.of(Length.units(Int(thousandths))) }
+  nearest = with_distance(leg, F64(thousandths))
+  if closes_with(nearest, gap, others, tolerance) { return nearest }
+
+  // This is where the square of the miss is furthest below the square of what's allowed.
+  along = F64(gap.dot(step)) / F64(step.squared_length())
+  longer = with_distance(leg, along + (along + F64(others.units)) / F64(tolerance * tolerance - 1))
+  if closes_with(longer, gap, others, tolerance) { longer } else { nearest }
 }
 
 fn with_best_bearing(leg: Leg, gap: Point) -> Leg {
@@ -37,19 +55,21 @@ fn candidates(legs: Legs, tolerance: Tolerance) -> List<Suspect> {
   (end, length) = (end_of(legs), perimeter(legs))
   var found = List<Suspect>()
   for at, leg in legs {
-    chord = leg.chord()
-    gap = offset(chord).minus(end)  // what the other legs leave for this one to span
+    (gap, others) = (offset(leg).minus(end), length - leg.length())
     for reading in Reading.all {
-      best_fit = match reading {
-        :distance => with_best_distance(chord, gap) else continue
-        :bearing => with_best_bearing(chord, gap)
+      corrected = match reading {
+        :distance => with_best_distance(leg, gap, others, tolerance)
+        :bearing => with_best_bearing(leg, gap)
       }
 
-      if best_fit == chord { continue }
-      new_end = offset(best_fit).minus(gap)
-      corrected = Leg { ..best_fit, curve: leg.curve }
-      would_close = is_within(new_end, length - leg.length() + corrected.length(), tolerance)
-      found.push(Suspect { leg: at + 1, reading, best_fit, miss: miss_of(new_end), would_close })
+      if corrected == leg { continue }
+      found.push(Suspect {
+        leg: at + 1,
+        reading,
+        best_fit: corrected.chord(),
+        miss: miss_of(offset(corrected).minus(gap)),
+        would_close: closes_with(corrected, gap, others, tolerance),
+      })
     }
   }
 

@@ -49,6 +49,14 @@ test "a short leg with 25 typed for 0.25 is the suspect" {
     == [(2, 0.001, 0.0511)]
 }
 
+test "a wrong distance is a suspect even if the least miss would leave too short a loop" {
+  expect closure.of(loop_of("N 300, E 249.9, S 200, W 260"), 10).is_within_tolerance
+  expect not closure.of(loop_of("N 300, E 249.9, S 200, W 249.9"), 10).is_within_tolerance
+  expect named(loop_of("N 300, E 249.9, S 200, W 26"), 10) == [(1, :bearing), (4, :distance)]
+  expect closing_distances("N 300, E 249.9, S 200, W 2600", 10)
+    == [(2, 2_600, 100), (4, 259.999, 100.5087)]
+}
+
 test "with two blunders, the nearest fit is marked as not enough" {
   found = suspects(loop_of("N 110, E 70, S 100, W 50"), 10_000)
   expect found.size == 1 and not found[0].would_close
