@@ -97,6 +97,47 @@ test "an admin can disable just the admins who came before" with scenarios {
   })
 }
 
+fn invite(admin: TestClient, name: Str) -> Reply {
+  admin.post("/people", json.object().put("name", name).finish())
+}
+
+fn join(invited: Reply) -> Reply {
+  password = "{invited.text_at("name")} password"
+  joining = json.object().put("code", invited.text_at("code")).put("password", password)
+  anonymous().post("/join", joining.finish())
+}
+
+// People are numbered from 0, in the order that they were added.
+fn disable(admin: TestClient, person: Int) -> Reply {
+  admin.delete("/people/{admin.get("/people").text_at("people.{person}.id")}")
+}
+
+test "a disabled admin can't come back with a code that they kept" with scenarios {
+  scenarios.run(main, settings: ["ADMIN_NAME=pat", "ADMIN_PASSWORD=pat password"], () => {
+    pat = log_in("pat")
+    (kim, _) = hire(pat, "kim", crew_duties)
+    sam = invite(pat, "sam")
+    licensed = `{"duties":["surveyor"],"license":"LS 1"}`
+    expect pat.put("/people/{sam.text_at("id")}/duties", licensed).status() == 200
+
+    lee = new_admin("lee")
+    other = invite(lee, "max")
+    expect disable(lee, 0).status() == 204
+    expect is_refused(join(sam), 403, "bad_code")
+
+    power_loss()
+    start([])
+    expect is_refused(join(sam), 403, "bad_code")
+    expect anonymous().post("/login", `{"name":"sam","password":"sam password"}`).status() == 401
+    expect kim.get("/people").status() == 200 and log_in("kim").get("/people").status() == 200
+    expect join(other).status() == 204
+
+    again = invite(lee, "sam")
+    expect is_refused(join(sam), 403, "bad_code")
+    expect join(again).status() == 204
+  })
+}
+
 test "a loop stays in the field until it closes without crossing" with scenarios {
   with_server(() => {
     crew = hire_firm().crew
