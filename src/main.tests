@@ -138,6 +138,65 @@ test "a disabled admin can't come back with a code that they kept" with scenario
   })
 }
 
+data ModelCode { invited: Reply, name: Text, admin: Int, works: Bool = true }
+
+fn try_code(edit code: ModelCode, edit joined: Set<Text>) {
+  if code.works {
+    expect join(code.invited).status() == 204
+    joined.add(code.name)
+    code.works = false
+  } else {
+    expect is_refused(join(code.invited), 403, "bad_code")
+  }
+}
+
+test "a code works until it's used or replaced, or its admin is disabled" (seed: u8)
+    with scenarios {
+  set_time_limit(120s)
+  with_server(() => {
+    admins = [log_in("admin"), new_admin("noor"), new_admin("omar")]
+    var rng = random.new(seed), codes = List<ModelCode>(), joined = Set<Text>()
+    for leaver in 0..2 {
+      for _ in 0..12 {
+        (admin, name) = (rng.between(leaver, 2), "person{rng.below(12)}")
+        if joined.has(name) { continue }
+        for edit code in codes {
+          if code.name == name { code.works = false }
+        }
+
+        codes.push(ModelCode { invited: invite(admins[admin], name), name, admin })
+        tried = rng.below(codes.size)
+        if rng.chance(0.3) { try_code(edit codes[tried], edit joined) }
+      }
+
+      expect disable(admins[2], leaver).status() == 204
+      for edit code in codes {
+        if code.admin == leaver { code.works = false }
+      }
+    }
+
+    for edit code in codes { try_code(edit code, edit joined) }
+    for name in joined { expect log_in(name).get("/people").status() == 200 }
+  })
+}
+
+test "no code outlasts its admin by racing with their being disabled" with scenarios {
+  with_server(() => {
+    (leaver, noor) = (log_in("admin"), new_admin("noor"))
+    early = invite(leaver, "kim")
+    replies = simulate(only: [], () => tasks.map_index(3, i => {
+      if i == 0 { return invite(leaver, "sam") }
+      if i == 1 { return join(early) }
+      expect disable(noor, 0).status() == 204
+      noor.get("/people")
+    }))
+
+    expect replies[0].status() == 401 or is_refused(join(replies[0]), 403, "bad_code")
+    had_joined = replies[2].json_at("people.2.is_invited") == "false"
+    expect replies[1].status() == if had_joined { 204 } else { 403 }
+  })
+}
+
 test "a loop stays in the field until it closes without crossing" with scenarios {
   with_server(() => {
     crew = hire_firm().crew
