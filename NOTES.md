@@ -22,6 +22,8 @@ Each says what the service does until the owner decides.
 8. A name changes only by a correction, and the record always shows who made it, and what the name
    was before.
 9. If a loop misses because of a single wrong distance, that leg is among its suspects.
+10. A code lets nobody in once the admin who handed it out is disabled, unless it's from a build that
+    didn't record who that was.
 
 ## Other rules
 - The tolerance is a ratio of the miss to the perimeter. It starts at 1:10,000, and a surveyor can

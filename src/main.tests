@@ -5,7 +5,7 @@ import tasks
 import unicode
 import server/access_test { Customer }
 import server/request_search
-import server/scenarios { Reply, TestClient, anonymous, power_loss, start }
+import server/scenarios { Reply, TestClient, anonymous, move_clock, power_loss, start }
 import ./firm {
   Firm, admin_settings, approve, crew_duties, describe, describe_containing, step, drafter_duties,
   hire, hire_firm, is_refused, log_in, lot_7, measure, reload, withdraw, replacing, seal, send_back,
@@ -648,6 +648,12 @@ const revisions_before_clearance: Str = embed "../test/before_clearance/revision
 const before_curves = embed "../test/before_curves/store/"
 const revisions_before_curves: Str = embed "../test/before_curves/revisions.txt"
 
+// The build of commit 66dc22e wrote this one on 2027-01-08. It has an unused code for sam, four
+// sealed easements whose names have quotes, and Lot 8, which it sent back for a miss of exactly the
+// tolerance. The replies are for the latest revision of each.
+const before_inviters = embed "../test/before_inviters/store/"
+const revisions_before_inviters: Str = embed "../test/before_inviters/revisions.txt"
+
 fn with_old_store(old_store: [(Str, [u8])], scene: fn(TestClient)) {
   paths = old_store.map(((name, _)) => "data/{name}")
   files = List.filled_by(paths.size, at => (paths[at][..], old_store[at].1))
@@ -703,6 +709,15 @@ test "a sealed survey whose loop wouldn't pass today reads back, and can be repl
     again = measure(pat, pat.post("/surveys", replacing(sealed)), two_tracts)
     expect again.text_at("stage") == "field"
     expect again.json_at("fieldwork.traverse.crossing") == `{"leg":1,"other_leg":3}`
+  })
+}
+
+test "a code from an earlier build works even if its admin is disabled" with scenarios {
+  with_old_store(before_inviters, _ => {
+    move_clock(24h * -50)  // back to within the code's week
+    expect disable(log_in("noor"), 0).status() == 204
+    joining = `{"code":"4855fd119ba6362e6effafebc925b122","password":"sam password"}`
+    expect anonymous().post("/join", joining).status() == 204
   })
 }
 

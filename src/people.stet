@@ -55,6 +55,7 @@ fn invite(admin: Staff<Text>, request: Request, invitation: Invitation) -> Respo
     code = auth.new_token()
     permission = members.as_staff(admin)
     member = password_reset.invite_by_hand(edit tx, invitation.name, code, permission, database)
+    state.inviters.put(member.id, tx.user_id)
     tx.mark_response_secret()
     http.json_of(201, view(state, member)).with_token("code", code)
   })
@@ -74,8 +75,17 @@ fn set_duties(admin: Staff<Text>, request: Request, id: Str, person: Person) -> 
 
 // The account stays, so that nobody else can take a name that's on the firm's records.
 fn disable(admin: Staff<Text>, request: Request, id: Str) -> Response {
-  database.write(request, admin, (_, tx) => {
-    members.disable(edit tx, id, members.as_staff(admin), database)
+  database.write(request, admin, (state, tx) => {
+    permission = members.as_staff(admin)
+    members.disable(edit tx, id, permission, database)
+
+    // They may have kept a code that they were to hand out. Signing its person out ends it.
+    for (invitee, inviter) in state.inviters.all().to_list() {
+      if inviter == id and tx.members.get(invitee) is some(member) and member.invited {
+        members.end_sessions(edit tx, invitee, permission, database)
+      }
+    }
+
     http.empty(204)
   })
 }

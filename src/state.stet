@@ -26,6 +26,8 @@ pub SurveyIndexes is store.Indexes<Text, Survey> {
 pub type State {
   pub tolerance: Tolerance = 10_000,
   pub people: store.Table<Text, Person> = store.Table(),  // by member id
+  // The admin who handed out each person's latest code. Earlier builds didn't record that.
+  pub inviters: store.Table<Text, Text> = store.Table(),
   pub surveys: store.Table<Text, Survey, store.InMemory, SurveyIndexes> = store.Table(),
   pub in_force: store.Table<Text, Text> = store.Table(),  // the last sealed survey, by parcel key
   // Each survey as it has ever been, by id and revision.
@@ -72,10 +74,14 @@ pub State is saved_state.Stored {
 
   fn rules(before: State, after: State, edit tx: Tx) {
     // A new table won't compile until it's listed here.
-    State { tolerance, people, surveys, in_force, revisions } = after
+    State { tolerance, people, inviters, surveys, in_force, revisions } = after
 
     by_admin = people.all_changes(before.people, (_, _, _) => tx.role >= admin_role)
     tx.guard_rule("only the admin gives duties", by_admin)
+
+    by_inviter = inviters.all_changes(before.inviters, (_, _, inviter) => inviter == tx.user_id)
+    kept_by_inviter = tx.keeps_rule("an invitation is recorded as its sender's", by_inviter)
+    proved require kept_by_inviter
 
     none_removed = surveys.all_changes(before.surveys, (_, _, survey) => survey is not none)
     kept_none_removed = tx.keeps_rule("no survey is removed", none_removed)

@@ -56,6 +56,12 @@ test "nobody gives themselves a duty" {
     == "only the admin gives duties"
 }
 
+test "an invitation can't be put down to someone else" {
+  expect broken_by("admin", state => state.inviters.put("sam", "admin")) is none
+  expect broken_by("admin", state => state.inviters.put("sam", "noor"))
+    == "an invitation is recorded as its sender's"
+}
+
 test "records aren't lost or rewritten" {
   expect broken_by("sam", state => state.surveys.remove("drafted")) == "no survey is removed"
   expect broken_by("sam", state => state.surveys.put("sealed", drafted("Lot 3")))

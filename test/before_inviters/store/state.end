@@ -1,0 +1,2 @@
+
+444458004 31816 31 2 5121
