@@ -11,7 +11,7 @@ import ./firm {
   hire, hire_firm, is_refused, log_in, lot_7, measure, reload, withdraw, replacing, seal, send_back,
   rename,
 }
-import ./loops { corner_lot, cul_de_sac, notch, two_tracts }
+import ./loops { corner_lot, cul_de_sac, loop_of, notch, two_tracts, written }
 
 fn with_server(scene: fn()) { scenarios.run(main, settings: admin_settings, scene) }
 
@@ -375,6 +375,53 @@ test "a description is compared with the accepted loop, and can be redrafted" wi
     expect slipped.json_at("description.differences.0.written.distance") == "5.000"
     expect slipped.json_at("description.traverse.legs.1.distance") == "5.000"
     expect describe(firm.drafter, slipped).int_at("description.differences.size") == 0
+  })
+}
+
+// Measures a lot, and describes it with this as its first course's monument.
+fn describe_monument(firm: Firm, monument: Str) -> Reply {
+  legs = "N 300, E 400, S 300, W 400"
+  measured = measure(firm.crew, firm.crew.post("/surveys", lot_7), legs)
+  text = written(loop_of(legs)).replace_first("a stake", monument)
+  step(firm.drafter, "description", measured, json.object().put("text", text))
+}
+
+test "a monument may name a road, a coordinate, a township or an offset" with scenarios {
+  with_server(() => {
+    firm = hire_firm()
+    for monument in [
+      "a pin on the north line of U.S. 50 West",
+      "a pin on County Road N 400 E",
+      "a disk at N 5000.00, E 2000.00",
+      "a monument at 1200 South 300 East Street",
+      "the corner of Smith's 40, west of the road",
+      "the corner of Sec 4, T2N 3E",
+      "a pin 0.2'± N, 0.3'± E of a post",
+      `a pin 1'-6" N, 2'-3" E of a post`,
+      `a pin 2" N, 1-1/2" E of a post`,
+    ] {
+      drafted = describe_monument(firm, monument)
+      expect drafted.status() == 200 and drafted.json_at("description.differences") == "[]"
+    }
+  })
+}
+
+test "a bearing in a monument is refused, and quoted" with scenarios {
+  with_server(() => {
+    firm = hire_firm()
+    for bearing in [
+      `N 45°30'15" Easterly`,
+      `Northerly 45°30'15" E`,
+      "N 95°30' E",
+      "North, 45-30-15 East",
+      "N 45-30 E",
+      "N 45 E",
+    ] {
+      refused = describe_monument(firm, "a pin, {bearing} 50 feet to a stone")
+      expect is_refused(refused, 422, "unreadable")
+      message = refused.text_at("message")
+      expect message.starts_with("course 1: ") and message.contains(bearing)
+    }
   })
 }
 
