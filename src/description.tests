@@ -232,6 +232,49 @@ test "no monument has 'thence' or a bearing in it, however that's written" (seed
   }
 }
 
+// What the rule on monuments tells apart, each with some of the ways that it's written.
+table Lead | spellings: Str {
+  plain    | "N|s|N.|North|south|0.2'N|pin.S|pin-N|'N|2North"
+  comma    | "N,|S.,|North,|south ,|0.2'± N,"
+  word_end | "U.S.|U.S|U.S.G.S.|T2N|T.14S.|Smith's|Peña’s|José's|Jose\u{301}'s|Andrés|Co.'s"
+  loose    | "Northerly|Southerly|northerly,|northward|S'ly|Nly"
+}
+
+table Figures | spellings: Str {
+  small       | "45|5|90|090|90.0|0.95|.95|45-30|45,30|45 30'|2'-3\"|1-1/2\"|0.3'±|45-300|1/2 400-"
+  large       | "91|90.5|400|1,200|5000.00,|95-30|95,30|1,234,567.89|5000.00,2000.00|100'-6 1/2\""
+  degrees     | "45°|95°30'|400º|95˚|95 deg.|95 degrees|95d30m|95%%d|95o30'|1/2°|95½°|45.5 degree"
+  three_parts | "45-30-15|95-30-15|95 30 15|95:30:15.5|95.30.15|45,30,15|95/30/15|400 30' 15\""
+}
+
+table Tail | spellings: Str {
+  plain    | "E|w|East|west"
+  loose    | "Easterly|westerly|eastward|Wly"
+}
+
+table is_bearing(lead: Lead, between: Figures, tail: Tail) -> Bool {
+  _      | :degrees or :three_parts | _      => true
+  :plain | :small                   | :plain => true
+  _      | _                        | _      => false
+}
+
+fn spelled(edit rng: random.Rng, spellings: Str) -> Text {
+  pick(edit rng, spellings.split('|').map(spelling => "{spelling}"))
+}
+
+test "figures between two directions are refused just when the rule says so" (seed: u64) {
+  var rng = random.new(seed)
+  for lead in Lead.all {
+    for between in Figures.all {
+      for tail in Tail.all {
+        parts = [lead.spellings, between.spellings, tail.spellings].map(it => spelled(edit rng, it))
+        phrase = parts.join(pick(edit rng, gaps))
+        expect takes_monument(buried(edit rng, phrase)) != is_bearing(lead, between, tail)
+      }
+    }
+  }
+}
+
 test "no punctuation, symbol or accent in Unicode hides a bearing" {
   for code in 0..0x3100 {
     mark = Char.of(u32(code)) else continue
