@@ -77,9 +77,9 @@ Each says what the service does until the owner decides.
   the fewest differences. So if one course is left out and another added, those between them differ.
 - A second of arc, or a thousandth of a unit, is a difference. N 90°00'00" E and S 90°00'00" E aren't.
 - Monuments aren't compared with anything, so even a survey with no differences needs a check.
-- A course's monument can't have the word "thence" or a bearing in it, even one that a course
-  couldn't have, such as N 5°30' E, whatever its marks. An offset needs a comma, as in
-  0.2' N, 0.3' E, or it reads as a bearing. The first monument may have a bearing, as a tie to another.
+- In a course's monument, an offset needs a comma, as in 0.2' N, 0.3' E, or it reads as a bearing. An
+  N or S only ends a word if it follows a digit, a letter, an initial and its period, or a word and its
+  apostrophe. So it doesn't in 0.2'N or pin.N. The first monument may have a bearing, as a tie to another.
 - Sending a survey back clears its description and its check, and to the field also its loop. They
   stay in its past revisions.
 - A description can't have an invisible character, such as a zero-width space or a soft hyphen. Nor

@@ -275,6 +275,15 @@ test "figures between two directions are refused just when the rule says so" (se
   }
 }
 
+test bearing_in {
+  "a pin on U.S. 50 West, then n 45 e 50 feet"   => "n 45 e"
+  "a pin thence N. 5 deg. 30'\n E., 20 feet"     => "N. 5 deg. 30'\n E"
+  "a pin at N 400 E, and on N95d30m00sE"         => "N95d30m00sE"
+  "a pin on Road N.400 E"                        => none
+  "a pin on the northern 45° bend, east of here" => none
+  "a pin N 45° Eastman Road"                     => none
+}
+
 test "no punctuation, symbol or accent in Unicode hides a bearing" {
   for code in 0..0x3100 {
     mark = Char.of(u32(code)) else continue
@@ -300,6 +309,7 @@ test "an offset, a coordinate or a part of a section isn't taken for a bearing" 
       "the line between the N 1/2 and E 1/4",
       "the corner of the N 1/2 S 1/2 E 1/2",
       "a post on the N 1/2 (east side)",
+      "a pin in the S 1/2, 90' west of a post",
       "the corner of the N/2 E/2",
       "the corner of the N½ SE¼",
     )

@@ -2,6 +2,8 @@
 // other before the licensed surveyor seals it. NOTES.md lists what must always hold.
 
 import cores
+import error
+import json
 import settings
 import system
 import server/auth
@@ -29,6 +31,16 @@ fn sign_in(request: http.SignInRequest) -> auth.SignIn<Text> {
   members.identify_caller(request, database.members())
 }
 
+// An error's own message is logged, so what it quotes from a request is only added here.
+fn errors(request: http.Request, failure: error.Error) -> http.Response {
+  some((sentence, [("quote", quote)])) =
+    failure.sentence() else return http.coded_errors(request, failure)
+
+  message = failure.public_message() + ". " + sentence.replace(`{quote}`, quote)
+  body = json.object().put("error", failure.client_code()).put("message", message)
+  http.json(failure.status, body.finish())
+}
+
 // Staff can only disable those of a lower role, so each new admin outranks the earlier ones.
 fn next_admin_role() -> Int {
   highest = database.members().list().items.map(member => member.role).max()
@@ -46,15 +58,7 @@ fn main() {
   with saved_state.Store = database.open() {
     members.add_admin_from_env("ADMIN_NAME", "ADMIN_PASSWORD", database, next_admin_role())
     cores.each(config.core_count(port), _ => {
-      http.serve(
-        host,
-        port,
-        http_config,
-        sign_in,
-        http.coded_errors,
-        add_routes,
-        store: database.upkeep(),
-      )
+      http.serve(host, port, http_config, sign_in, errors, add_routes, store: database.upkeep())
     })
   }
 }

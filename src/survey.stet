@@ -176,10 +176,13 @@ pub fn Survey.described(self, text: Wording, by: Stamp) -> Survey {
 }
 
 fn unreadable(e: description.Unreadable) -> error.Error {
-  match e.course {
+  refusal = match e.course {
     some(course) => error.new(422, "course {course}: {e.problem.advice}", code: "unreadable")
     none => error.new(422, "the description: {e.problem.advice}", code: "unreadable")
   }
+
+  bearing = e.bearing else return refusal
+  error.with_sentence(refusal, `This reads as a bearing: {quote}`, [("quote", bearing)])
 }
 
 // Whether there's one resolution for each difference, in order.
