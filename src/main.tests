@@ -811,6 +811,56 @@ test "a curled apostrophe doesn't make a second parcel of the same name" with sc
   })
 }
 
+test "feet and inches make different names, but a style of quote or of i doesn't" with scenarios {
+  with_server(() => {
+    firm = hire_firm()
+    rival = firm.checked(named("YILDIZ FARM"))
+    sealed = [
+      `6" Main Easement`,
+      "Yıldız Farm",
+      "Parcel 'B'",
+      "6' Drain Easement",
+      "Parcel A'",
+    ].map(name => seal(firm.surveyor, firm.checked(named(name))))
+
+    other = firm.measured()
+    for name in ["6\u{2033} Main Easement", "YILDIZ FARM", `Parcel "B"`] {
+      expect is_refused(firm.crew.post("/surveys", named(name)), 409, "must_cite")
+      expect is_refused(rename(firm.crew, other, name), 409, "must_cite")
+    }
+
+    expect is_refused(seal(firm.surveyor, rival), 409, "must_cite")
+    expect listed(firm.crew, "/surveys?parcel=YILDIZ+FARM", "parcel")
+      == ["YILDIZ FARM", "Yıldız Farm"]
+
+    respelled = firm.crew.post("/surveys", replacing(sealed[1], "YILDIZ FARM"))
+    expect is_refused(respelled, 409, "bad_citation")
+    expect seal(firm.surveyor, firm.checked(replacing(sealed[1], "Yıldız Farm"))).status() == 200
+
+    for name in [`6" Drain Easement`, `Parcel A"`] {
+      expect seal(firm.surveyor, firm.checked(named(name))).text_at("stage") == "sealed"
+    }
+  })
+}
+
+test "namesakes that an earlier build sealed read back, and each can be replaced" with scenarios {
+  with_old_store(before_inviters, pat => {
+    replies = revisions_before_inviters.lines()
+    expect replies.size == 5
+    expect_revisions(pat, replies)
+    expect is_refused(pat.post("/surveys", named("8” Drain Easement")), 409, "must_cite")
+    expect listed(pat, "/surveys?parcel=6%22+Main+Easement", "id").size == 2
+
+    for reply in replies[..4] {
+      sealed = pat.get("/surveys/{json.parse(reply).at("id").text()}")
+      expect sealed.body == reply
+      opened = pat.post("/surveys", replacing(sealed, sealed.text_at("parcel")))
+      second = seal(pat, approve(pat, describe(pat, measure(pat, opened))))
+      expect reload(pat, sealed).text_at("replaced_by") == second.text_at("id")
+    }
+  })
+}
+
 fn characters_with(property: Str) -> List<Char> {
   var found = List<Char>()
   for range in (unicode.property_ranges(property) else panic("it's a property")).chunks(2) {
