@@ -112,6 +112,71 @@ test "a name that was stored with an invisible character is a namesake of the pl
   expect namesake_key("Lot \u{200b} 7") == namesake_key("LOT 7")
 }
 
+// What names are made of, each in the styles that it's typed in.
+table Sign | styles: Str                     | is_letter_or_digit: Bool {
+  single   | "'|‘|’|‚|‛|‹|›|＇|「|`|´|ʼ|ʻ|′" | false
+  double   | "\"|“|”|„|\u{201f}|«|»|\u{ff02}|『|\u{301e}|\u{2033}" | false
+  dash     | "-|–|—"                         | false
+  period   | "."                             | false
+  space    | " |\u{a0}|  "                   | false
+  i        | "i|I|ı|İ|I\u{307}|i\u{307}"     | true
+  acute_i  | "í|Í|i\u{301}|ı\u{301}"         | true
+  z        | "z|Z"                           | true
+  dotted_z | "ż|Ż|z\u{307}"                  | true
+  ki       | "कि"                            | true
+  six      | "6|6\u{200b}"                   | true
+  half     | "½"                             | true
+}
+
+fn styled(edit rng: random.Rng, signs: [Sign]) -> Text {
+  var name = ""
+  for sign in signs {
+    styles = sign.styles.split('|').list()
+    name += styles[rng.below(styles.size)]
+  }
+
+  name
+}
+
+// The signs that tell this name from others.
+fn telling_signs(signs: [Sign]) -> List<Sign> {
+  var has_quotation = false, kept = List<Sign>()
+  for at, sign in signs {
+    if sign is :single | :double and (at == 0 or not signs[at - 1].is_letter_or_digit) {
+      has_quotation = true
+    }
+
+    if sign is not :space or (at > 0 and signs[at - 1] is not :space) { kept.push(sign) }
+  }
+
+  if kept.last() == :space { _ = kept.pop() }
+  kept.map(sign => if has_quotation and sign is :double { Sign.single } else { sign })
+}
+
+test "two names are namesakes just when they differ only in style" (seed: u64) {
+  var rng = random.new(seed)
+  signs = List.filled_by(rng.between(1, 6), _ => {
+    Sign.all[rng.below(if rng.chance(0.3) { 2 } else { Sign.all.size })]
+  })
+
+  key = namesake_key(styled(edit rng, signs))
+  for at in 0..signs.size {
+    for sign in Sign.all {
+      other = signs[..at] + [sign] + signs[at + 1..]
+      expect (namesake_key(styled(edit rng, other)) == key)
+        == (telling_signs(other) == telling_signs(signs))
+    }
+  }
+}
+
+test "a name in capitals or in small letters is a namesake, whatever its alphabet" {
+  for code in 0..0x3000 {
+    name: Text = "{char_of(code)}\" Farm"
+    expect namesake_key(unicode.upper(name)) == namesake_key(name)
+    expect namesake_key(unicode.lower(name)) == namesake_key(name)
+  }
+}
+
 // The keys are stored, in `State.in_force`. If one changed, its sealed survey would stop counting.
 test parcel_key {
   " Lot\u{a0} 7-A "    => "lot 7-a"

@@ -50,6 +50,9 @@ fn check_name(survey: Survey) {
 
 // This is tested again at the seal, since another survey of the parcel may be sealed in between.
 fn check_citation(state: State, survey: Survey) {
+  // No namesake keeps a survey that's in force from being replaced, however names are compared.
+  claim if survey.replaces is not none and state.has_right_citation(survey) { succeeds }
+
   is_respelled = survey.replaces is none and state.has_sealed_namesake(survey.parcel)
   if state.has_right_citation(survey) and not is_respelled { return }
   if survey.replaces is none {
