@@ -17,7 +17,8 @@ Each says what the service does until the owner decides.
    resolved it. That includes a curve and a stated area.
 4. Only a licensed surveyor seals, and what's sealed is just what they were looking at.
 5. A sealed survey never changes, and is never lost, even if its loop wouldn't pass today.
-6. A sealed survey is replaced only by a new one that cites it, and by one at most.
+6. A sealed survey is replaced only by a new one that cites it, and by one at most. Every one
+   that's in force can be replaced.
 7. Correcting a name never loses or alters anyone's work.
 8. A name changes only by a correction, and the record always shows who made it, and what the name
    was before.
@@ -87,8 +88,9 @@ Each says what the service does until the owner decides.
   and nothing that changes how text is shown.
 - Parcel names that differ only in case or spacing are the same parcel. But a space that's left out
   altogether makes another name, since Lot 1 2 isn't Lot 12.
-- A name that differs from a sealed survey's only in the style of its dashes or quotes, as O’Neil
-  does from O'Neil, is refused. A search finds both, and a replacement uses the sealed spelling.
+- Before a quote in a name, a numeral such as ½ counts as a digit, so 6½' Drain isn't 6½" Drain.
+- If an earlier build sealed two styles of one name, both stay in force, and each is replaced in its
+  own spelling. YILDIZ is another style of Yıldız, and not just another case, so it can't replace it.
 - Several surveys of a parcel may be under way. The first to be sealed wins, and the others can
   then never be sealed as that parcel, since a citation can't be edited. One that cites nothing can
   still have its name corrected to another parcel's, and be sealed as that.

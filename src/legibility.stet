@@ -24,12 +24,18 @@ fn is_among(ranges: [Int], c: Char) -> Bool {
   ranges.chunks(2).any(range => range[0] <= Int(c) <= range[1])
 }
 
+// Unicode doesn't say which of its quotes are double.
+const double_quotes = "\"“”„\u{201f}⹂«»\u{ff02}『』﹃﹄\u{301d}\u{301e}\u{301f}\u{2033}"
+
 // Undoes what a phone or a word processor does to dashes and quotes, and drops what can't be seen.
+// A single quote and a double one stay apart, as feet and inches, unless the text quotes something.
 pub fn plainly_typed(text: Str) -> Text {
   var plain = ""
   for c in text.chars {
     if is_among(dashes, c) {
       plain.push_char('-')
+    } else if double_quotes.chars.has(c) {
+      plain.push_char('"')
     } else if is_among(quotes, c) or "`´ʼʻ′".chars.has(c) {
       plain.push_char('\'')
     } else if not is_hidden(c) {
@@ -37,5 +43,21 @@ pub fn plainly_typed(text: Str) -> Text {
     }
   }
 
-  plain
+  if has_quotation(plain) { plain.replace(`"`, "'") } else { plain }
+}
+
+// Whether a quote comes after no letter or digit. An accent is part of its letter, and ½ is a
+// digit.
+fn has_quotation(plain: Str) -> Bool {
+  var is_after_word = false
+  for c in plain.chars {
+    if c is '\'' | '"' and not is_after_word { return true }
+    match unicode.category(c) {
+      :nonspacing_mark | :spacing_mark | :enclosing_mark => {}
+      :decimal_number | :letter_number | :other_number => is_after_word = true
+      else => is_after_word = unicode.is_letter(c)
+    }
+  }
+
+  false
 }

@@ -873,7 +873,7 @@ fn characters_with(property: Str) -> List<Char> {
 test "no style of dash or quotation mark avoids citing a sealed survey" with scenarios {
   with_server(() => {
     firm = hire_firm()
-    for name in ["Lot 7-A", "Lot 7'A"] {
+    for name in ["Lot 7-A", "Lot 7'A", `Lot 7"A`] {
       expect seal(firm.surveyor, firm.checked(named(name))).status() == 200
     }
 

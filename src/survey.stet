@@ -27,8 +27,12 @@ pub fn parcel_key(name: Str) -> Text {
   spaced.words().list().join(" ")
 }
 
-// A looser key, which names also share if they differ in the style of their dashes or quotes.
-pub fn namesake_key(name: Str) -> Text { parcel_key(plainly_typed(name)) }
+// A looser key, which names also share if they differ in the style of their dashes, quotes or i's.
+// Unlike `parcel_key`, it isn't stored, so it can change.
+pub fn namesake_key(name: Str) -> Text {
+  plain = plainly_typed(unicode.nfd(unicode.name_key(name)))
+  parcel_key(plain.replace("ı", "i").replace("i\u{307}", "i"))  // İ is now an i and a dot.
+}
 
 pub type Reason = Text where 1 <= it.size <= 1_000 and is_written(it)
 
