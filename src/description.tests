@@ -268,7 +268,9 @@ test "figures between two directions are refused just when the rule says so" (se
     for between in Figures.all {
       for tail in Tail.all {
         parts = [lead.spellings, between.spellings, tail.spellings].map(it => spelled(edit rng, it))
-        phrase = parts.join(pick(edit rng, gaps))
+
+        // The pin keeps honest words such as "the N 1/2" from starting another bearing with these.
+        phrase = "a pin " + spelled(edit rng, "|,|.|(|)|-|—|“") + parts.join(pick(edit rng, gaps))
         expect takes_monument(buried(edit rng, phrase)) != is_bearing(lead, between, tail)
       }
     }
