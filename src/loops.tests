@@ -42,6 +42,9 @@ pub fn pentagon() -> Legs {
   )
 }
 
+// It misses by just 0.1 in 1,000.
+pub const tie = "N 30-00-00 E 250.05, S 60-00-00 E 250, S 30-00-00 W 249.95, N 60-00-00 W 250"
+
 // Two triangles that share a monument, which is halfway along the first leg.
 pub const two_tracts =
   "S 84-00-00 E 200, N 24-00-00 W 100, S 36-00-00 W 100, N 24-00-00 W 100, S 36-00-00 W 100"

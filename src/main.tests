@@ -11,7 +11,7 @@ import ./firm {
   hire, hire_firm, is_refused, log_in, lot_7, measure, reload, withdraw, replacing, seal, send_back,
   rename,
 }
-import ./loops { corner_lot, cul_de_sac, loop_of, notch, two_tracts, written }
+import ./loops { corner_lot, cul_de_sac, loop_of, notch, tie, two_tracts, written }
 
 fn with_server(scene: fn()) { scenarios.run(main, settings: admin_settings, scene) }
 
@@ -215,6 +215,26 @@ test "a loop stays in the field until it closes without crossing" with scenarios
     expect is_refused(measure(crew, accepted), 409, "wrong_stage")
     expect is_refused(measure(crew, crossed), 409, "out_of_date")
     expect reload(crew, accepted).body == accepted.body
+  })
+}
+
+test "an oblique loop that misses by exactly the tolerance can be sealed" with scenarios {
+  with_server(() => {
+    firm = hire_firm()
+    over = measure(firm.crew, firm.crew.post("/surveys", lot_7), tie.replace("250.05", "250.051"))
+    expect over.text_at("stage") == "field"
+    expect over.json_at("fieldwork.traverse.closure.miss") == "0.1010"
+    expect over.int_at("fieldwork.traverse.closure.precision") == 9_900
+
+    measured = measure(firm.crew, over, tie)
+    expect measured.text_at("stage") == "drafting"
+    expect measured.json_at("fieldwork.traverse.closure.perimeter") == "1000.000"
+    expect measured.json_at("fieldwork.traverse.closure.miss") == "0.1000"
+    expect measured.int_at("fieldwork.traverse.closure.precision") == 10_000
+    expect measured.json_at("fieldwork.traverse.suspects") == "[]"
+
+    checked = approve(firm.checker, describe(firm.drafter, measured, tie))
+    expect seal(firm.surveyor, checked).text_at("stage") == "sealed"
   })
 }
 
@@ -765,6 +785,15 @@ test "a code from an earlier build works even if its admin is disabled" with sce
     expect disable(log_in("noor"), 0).status() == 204
     joining = `{"code":"4855fd119ba6362e6effafebc925b122","password":"sam password"}`
     expect anonymous().post("/join", joining).status() == 204
+  })
+}
+
+test "a tie that an earlier build sent back stays so, until it's sent in again" with scenarios {
+  with_old_store(before_inviters, pat => {
+    stored = survey_of(pat, lot: 8)
+    expect stored.body == revisions_before_inviters.lines()[4]
+    expect stored.text_at("stage") == "field"
+    expect measure(pat, stored, tie).text_at("stage") == "drafting"
   })
 }
 
