@@ -1,6 +1,6 @@
 import random
 import ./closure
-import ./loops { corner_lot, cul_de_sac, leg_of, loop_of, pentagon }
+import ./loops { corner_lot, cul_de_sac, leg_of, loop_of, pentagon, turned }
 
 fn named(legs: Legs, tolerance: Tolerance) -> List<(Int, Reading)> {
   suspects(legs, tolerance).map(suspect => (suspect.leg, suspect.reading))
@@ -55,6 +55,13 @@ test "a wrong distance is a suspect even if the least miss would leave too short
   expect named(loop_of("N 300, E 249.9, S 200, W 26"), 10) == [(1, :bearing), (4, :distance)]
   expect closing_distances("N 300, E 249.9, S 200, W 2600", 10)
     == [(2, 2_600, 100), (4, 259.999, 100.5087)]
+}
+
+test "a best fit that misses by exactly the tolerance would close, whichever way it faces" {
+  legs = turned(loop_of("N 250.05, E 520, S 249.95, W 250"), each(0..360) * 3600)
+  expect suspects(legs, 10_000).any(suspect => {
+    suspect.leg == 2 and suspect.best_fit.distance == 250 and suspect.would_close
+  })
 }
 
 test "with two blunders, the nearest fit is marked as not enough" {

@@ -1,5 +1,6 @@
+import ./bearing { Azimuth }
 import ./leg { Distance }
-import ./loops { corner_lot, cul_de_sac, loop_of, pentagon, turned }
+import ./loops { corner_lot, cul_de_sac, loop_of, pentagon, tie, turned }
 
 test "a rectangle closes exactly" {
   closure = of(loop_of("N 100, E 50.5, S 100, W 50.5"), 1_000_000)
@@ -26,6 +27,34 @@ test "a miss of exactly the tolerance passes, and any more doesn't" {
   expect of(exact, 10_000).is_within_tolerance
   expect not of(exact, 10_001).is_within_tolerance
   expect not of(loop_of("N 250.05, E 250, S 249.949, W 250"), 10_000).is_within_tolerance
+}
+
+test "a tie passes at every whole degree, and shows its tolerance" {
+  closure = of(turned(loop_of(tie), each(0..360) * 3600), 10_000)
+  expect closure.is_within_tolerance and closure.precision == 10_000 and closure.miss == 0.1
+}
+
+// A triangle with corners of 60 degrees, one of whose sides is too long by `miss`. No two sides are
+// parallel, so the rounding of their sines doesn't cancel.
+fn long_triangle(side: Length, miss: Length, facing: Azimuth) -> Legs {
+  turned(loop_of("N {side + miss}, S 60-0-0 E {side}, S 60-0-0 W {side}"), facing)
+}
+
+type Thirds = Int where 1 <= it <= 333_333
+type TieMiss = Length where 0 < it < 1
+
+test "any tie passes, and no miss that's over by two billionths of the perimeter" (
+  thirds: Thirds,
+  miss: TieMiss,
+  facing: Azimuth,
+) {
+  (side, tolerance) = (miss * thirds, 3 * thirds + 1)
+  exact = of(long_triangle(side, miss, facing), tolerance)
+  expect exact.perimeter == miss * tolerance and exact.is_within_tolerance
+  if exact.precision is some(ratio) { expect ratio >= tolerance }
+
+  excess: Length = if exact.perimeter < 499_000 { 0.001 } else { 0.002 }
+  expect not of(long_triangle(side, miss + excess, facing), tolerance).is_within_tolerance
 }
 
 test "the miss follows the chords, and the perimeter counts the arcs" {
