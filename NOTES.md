@@ -47,8 +47,10 @@ Each says what the service does until the owner decides.
   it's in words, an azimuth, misspelled, in look-alike letters or in the first monument.
 - A monument may speak of a curve or an area, as in "the corner of a tract containing 5 acres".
 - Every revision is kept whole, in memory, with no quota.
-- A miss of exactly the tolerance passes. A loop that has been accepted stays so if the tolerance
-  is later tightened, and its description is held to the same one as it was.
+- A loop that has been accepted stays so if the tolerance is later tightened, and its description is
+  held to the same one as it was.
+- The allowance for a tie covers any loop whose chords add up to at most 1.4 times its perimeter. Only
+  one of curves under 0.05 long, with chords longer than their arcs, can have more.
 - Doubling back along a leg counts as crossing. Two straight neighbors with exactly opposite
   bearings always do, even if drawing the last leg to the start swings it 0.01 clear.
 - A curve turns through at most 330°, and its chord is within 0.02 of what its radius and arc give.

@@ -1,5 +1,8 @@
 # Reviews
 
+The six bugs below have since been mended, and so have a disabled admin's codes. The owner has settled
+the other points as they stand.
+
 ## 2027-01-08, at bd2b5b7
 All of this was seen through the built server, in feet, at the starting tolerance of 1:10,000.
 

@@ -19,10 +19,11 @@ pub data Closure is Json {
   is_within_tolerance: Bool,
 }
 
-// The miss, times the tolerance, is at most the perimeter. Both sides are squared, and in grains.
+// The miss is at most the perimeter over the tolerance, plus a billionth of the perimeter. Both
+// sides are in grains, multiplied by the tolerance, and squared.
 spec fn is_small_miss(north: Int, east: Int, thousandths: Int, tolerance: Int) -> Bool {
-  grains = thousandths * 1_000_000_000
-  (north * north + east * east) * (tolerance * tolerance) <= grains * grains
+  allowed = thousandths * (1_000_000_000 + tolerance)
+  (north * north + east * east) * (tolerance * tolerance) <= allowed * allowed
 }
 
 // The miss follows the chords, and the perimeter counts the arcs.
@@ -36,12 +37,13 @@ pub spec fn closes(legs: [Leg], tolerance: Int) -> Bool {
 }
 
 // Whether a loop of this perimeter may end at `end`. It compares squares, so that no root is
-// rounded, and a miss of exactly the tolerance passes.
+// rounded. Rounded sines can move the end by 0.71 billionths of the perimeter, so it allows one
+// billionth more, and a miss of exactly the tolerance passes whichever way the loop faces.
 pub fn is_within(end: Point, length: Length, tolerance: Tolerance) -> Bool {
   claim result == is_small_miss(end.north, end.east, length.units, tolerance)
 
-  grains = i128(length.units) * grains_per_thousandth
-  end.squared_length() <= grains * grains / (tolerance * tolerance)
+  allowed = i128(length.units) * (grains_per_thousandth + tolerance)
+  end.squared_length() <= allowed * allowed / (tolerance * tolerance)
 }
 
 fn shown(grains: Int) -> Miss {
@@ -50,19 +52,26 @@ fn shown(grains: Int) -> Miss {
 
 pub fn miss_of(end: Point) -> Miss { shown(end.length()) }
 
+// A loop that passes only by the allowance for rounding shows its tolerance.
+fn precision_of(end: Point, length: Length, tolerance: Tolerance) -> Int {
+  grains = i128(length.units) * grains_per_thousandth
+  ratio = root(grains * grains / end.squared_length())
+  if is_within(end, length, tolerance) { max(ratio, tolerance) } else { ratio }
+}
+
 pub fn of(legs: Legs, tolerance: Tolerance) -> Closure {
   claim result.is_within_tolerance == closes(legs, tolerance)
   claim result.tolerance == tolerance
+  claim if result.is_within_tolerance and result.precision is some(ratio) { ratio >= tolerance }
 
   (end, length) = (end_of(legs), perimeter(legs))
   miss = miss_of(end)
-  grains = i128(length.units) * grains_per_thousandth
   Closure {
     perimeter: length,
     miss,
     north: shown(end.north),
     east: shown(end.east),
-    precision: if miss == 0 { none } else { root(grains * grains / end.squared_length()) },
+    precision: if miss == 0 { none } else { precision_of(end, length, tolerance) },
     tolerance,
     is_within_tolerance: is_within(end, length, tolerance),
   }
