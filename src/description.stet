@@ -282,8 +282,10 @@ fn value_of(number: Str) -> F64? { without_commas(number)?.to_float() }
 // 1,200.5 is one number, but 45,30,15.5 and 45.30.15 are three.
 fn numbers_in(run: Str) -> List<F64> {
   if value_of(run) is some(value) { return [value] }
-  separator = "/,.".bytes.first_where(byte => run.has(byte)) else return []
-  run.split(separator).list().flat_map(piece => numbers_in(piece))
+  run.replace("/", ",").split(',').list().flat_map(piece => {
+    if value_of(piece) is some(value) { return [value] }
+    piece.split('.').filter_map(digits => value_of(digits))
+  })
 }
 
 // Whether a letter after this text would only end a word, as in T2N, Andrés, Smith's or U.S. It
