@@ -39,6 +39,8 @@ pub State is store.Tables
 pub const database = saved_state.Database<State>.new()
 
 pub fn State.save(edit self, id: Str, survey: Survey) {
+  require not @revisions.has((id, survey.revision))
+
   @surveys.put(id, survey)
   @revisions.insert((id, survey.revision), survey)
   if survey.seal is not none { @in_force.put(parcel_key(survey.parcel), id) }
