@@ -1,12 +1,5 @@
 # Notes
 
-## Open questions
-Each says what the service does until the owner decides.
-- **What if the distance that leaves the least miss doesn't close the loop, but a longer one does?**
-  A longer loop may miss by more. At 1:10, N 300; E 249.9; S 200; W 260 passes, but not with W 249.9.
-  Trying only the least miss would then break rule 9, so the best fit is the longer distance. It takes
-  a very loose tolerance, or a loop at the very edge of one.
-
 ## Rules that must always hold
 1. An angle comes back exactly as it was measured, to the second.
 2. A loop that's sent in goes back to the field if it misses by more than the tolerance, or crosses
