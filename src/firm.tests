@@ -67,8 +67,13 @@ pub fn approve(client: TestClient, survey: Reply, resolved: [Int] = []) -> Reply
   step(client, "check", survey, json.object().put("resolutions", resolutions))
 }
 
-pub fn send_back(client: TestClient, survey: Reply, to: Str) -> Reply {
-  step(client, "send-back", survey, json.object().put("to", to).put("reason", "look at leg 2"))
+pub fn send_back(
+  client: TestClient,
+  survey: Reply,
+  to: Str,
+  reason: Str = "look at leg 2",
+) -> Reply {
+  step(client, "send-back", survey, json.object().put("to", to).put("reason", reason))
 }
 
 pub fn seal(client: TestClient, survey: Reply) -> Reply {

@@ -69,6 +69,17 @@ test "a code works once, and the admin can't invite their way into an account" w
   })
 }
 
+test "logging out ends just that session, and the health check needs none" with scenarios {
+  with_server(() => {
+    (first, _) = hire(log_in("admin"), "cruz", crew_duties)
+    second = log_in("cruz")
+    expect second.post("/logout", "").status() == 204
+    expect second.get("/surveys").status() == 401
+    expect first.get("/surveys").status() == 200
+    expect anonymous().get("/healthz").status() == 200
+  })
+}
+
 fn new_admin(name: Str) -> TestClient {
   start(["ADMIN_NAME={name}", "ADMIN_PASSWORD={name} password"])
   log_in(name)
@@ -303,6 +314,21 @@ test "only a loop or a description that passes has an area" with scenarios {
   })
 }
 
+test "the area of a loop with a small miss depends on its first corner" with scenarios {
+  with_server(() => {
+    crew = hire_firm().crew
+    for (legs, area) in [
+      ("N 300, E 400, S 300, W 400.05", "120000.00"),
+      ("W 400.05, N 300, E 400, S 300", "120007.50"),
+    ] {
+      measured = measure(crew, crew.post("/surveys", lot_7), legs)
+      expect measured.text_at("stage") == "drafting"
+      expect measured.json_at("fieldwork.traverse.closure.miss") == "0.0500"
+      expect measured.json_at("fieldwork.traverse.area") == area
+    }
+  })
+}
+
 test "a curve that's out of bounds, or doesn't fit its chord, is refused" with scenarios {
   with_server(() => {
     firm = hire_firm()
@@ -398,6 +424,25 @@ test "a description is compared with the accepted loop, and can be redrafted" wi
   })
 }
 
+test "as many courses as legs are paired by number, even if some would match elsewhere"
+    with scenarios {
+  with_server(() => {
+    firm = hire_firm()
+    legs = "N 100, N 200, E 400, S 300, W 400"
+    measured = measure(firm.crew, firm.crew.post("/surveys", lot_7), legs)
+    drafted = describe(firm.drafter, measured, "N 300, E 400, S 300, W 150, W 250")
+    expect drafted.int_at("description.differences.size") == 5
+
+    both = "bearing_and_distance"
+    for at, kind in ["distance", both, both, both, "distance"] {
+      difference = "description.differences.{at}"
+      expect drafted.text_at("{difference}.kind") == kind
+      expect drafted.int_at("{difference}.leg") == at + 1
+      expect drafted.int_at("{difference}.course") == at + 1
+    }
+  })
+}
+
 // Measures a lot, and describes it with this as its first course's monument.
 fn describe_monument(firm: Firm, monument: Str) -> Reply {
   legs = "N 300, E 400, S 300, W 400"
@@ -441,6 +486,36 @@ test "a bearing in a monument is refused, and quoted" with scenarios {
       expect is_refused(refused, 422, "unreadable")
       message = refused.text_at("message")
       expect message.starts_with("course 1: ") and message.contains(bearing)
+    }
+  })
+}
+
+test "a monument's refusal quotes a bearing only if it has one" with scenarios {
+  with_server(() => {
+    firm = hire_firm()
+    advice = "course 1: only 'to' and a monument, with no bearing or 'thence', may follow the unit"
+    for (monument, quote) in [
+      ("a pin, thence north", ""),
+      ("a pin, thence N 45 E", ". This reads as a bearing: N 45 E"),
+      ("a pin on County Road N 40 E", ". This reads as a bearing: N 40 E"),
+    ] {
+      refused = describe_monument(firm, monument)
+      expect is_refused(refused, 422, "unreadable")
+      expect refused.text_at("message") == advice + quote
+    }
+  })
+}
+
+test "a disguised bearing or an area in a monument is left for the checker" with scenarios {
+  with_server(() => {
+    firm = hire_firm()
+    for monument in [
+      "a pin, North, 45-30 East",
+      "a pin, N45degE",
+      "the corner of a tract containing 5 acres",
+    ] {
+      drafted = describe_monument(firm, monument)
+      expect drafted.status() == 200 and drafted.json_at("description.differences") == "[]"
     }
   })
 }
@@ -519,6 +594,21 @@ test "a stated area is compared to as many places as it has" with scenarios {
   })
 }
 
+test "a loop's area is rounded to two places before it's compared" with scenarios {
+  with_server(() => {
+    firm = hire_firm()
+    legs = "N 5, E 20.299, S 5, W 20.299"  // It encloses 101.495.
+    measured = measure(firm.crew, firm.crew.post("/surveys", lot_7), legs)
+    expect measured.json_at("fieldwork.traverse.area") == "101.50"
+
+    up = describe_containing(firm.drafter, measured, legs, "102 square feet")
+    expect up.json_at("description.differences") == "[]"
+    down = describe_containing(firm.drafter, up, legs, "101 square feet")
+    expect down.json_at("description.differences")
+      == `[{"number":1,"kind":"area","measured_area":102.0000,"written_area":101.0000}]`
+  })
+}
+
 test "a curve and an area that differ are sealed only with a reason for each" with scenarios {
   with_server(() => {
     firm = hire_firm()
@@ -589,6 +679,24 @@ test "work that's sent back is done again, and stays in the history" with scenar
     history = "/surveys/{checked.text_at("id")}/revisions"
     expect firm.drafter.get("{history}/4").body == checked.body
     expect firm.drafter.get("{history}/9").status() == 404
+  })
+}
+
+test "the reason for a send-back is shown until the next check" with scenarios {
+  with_server(() => {
+    firm = hire_firm()
+    drafted = describe(firm.drafter, firm.measured())
+    returned = send_back(firm.checker, drafted, "drafter", "Wrong stone")
+    redrafted = describe(firm.drafter, returned)
+    expect redrafted.int_at("revision") == 5 and redrafted.text_at("stage") == "checking"
+    expect redrafted.json_at("sent_back") == returned.json_at("sent_back")
+
+    checked = approve(firm.checker, redrafted)
+    expect checked.int_at("revision") == 6 and checked.text_at("stage") == "sealing"
+    expect not checked.contains("sent_back")
+
+    past = firm.crew.get("/surveys/{checked.text_at("id")}/revisions/5")
+    expect past.text_at("sent_back.reason") == "Wrong stone"
   })
 }
 
@@ -827,6 +935,24 @@ test "a character that can't be seen doesn't make a second parcel of the same na
 
 fn named(parcel: Str) -> Text {
   json.object().put("parcel", parcel).put("unit", "feet").finish()
+}
+
+test "a name has at most 200 bytes" with scenarios {
+  with_server(() => {
+    firm = hire_firm()
+    expect firm.crew.post("/surveys", named("\u{e9}".repeat(100))).status() == 201
+    expect firm.crew.post("/surveys", named("\u{e9}".repeat(101))).status() == 400
+  })
+}
+
+test "a name with more punctuation is another parcel's" with scenarios {
+  with_server(() => {
+    firm = hire_firm()
+    expect seal(firm.surveyor, firm.checked(named("Tract 7"))).status() == 200
+    for name in ["Tract #7", "Tract 7."] {
+      expect firm.crew.post("/surveys", named(name)).status() == 201
+    }
+  })
 }
 
 test "a curled apostrophe doesn't make a second parcel of the same name" with scenarios {
@@ -1121,6 +1247,22 @@ test "a refused correction changes nothing" with scenarios {
     expect reload(firm.crew, measured).body == measured.body
     expect firm.crew.post("/surveys/none/rename", `{"revision":2,"parcel":"Lot 17"}`).status()
       == 404
+  })
+}
+
+test "a correction is refused for a blank name first, then its revision, and then its stage"
+    with scenarios {
+  with_server(() => {
+    firm = hire_firm()
+    checked = firm.checked(named("Tract 7"))
+    sealed = seal(firm.surveyor, checked)
+    expect checked.int_at("revision") == 4 and sealed.int_at("revision") == 5
+
+    expect rename(firm.crew, checked, " ").status() == 400
+    expect is_refused(rename(firm.crew, checked, "Tract 7"), 409, "out_of_date")
+    for name in ["Tract 7", "Tract\u{200b} 8"] {
+      expect is_refused(rename(firm.crew, sealed, name), 409, "wrong_stage")
+    }
   })
 }
 
