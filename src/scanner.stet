@@ -50,3 +50,10 @@ pub fn Scanner.run_of(edit self, set: AsciiSet) -> Text {
 pub fn Scanner.skip_where(edit self, is_skipped: fn(Char) -> Bool) {
   @rest = unicode.split_prefix_where(@rest, c => c.is_space() or is_skipped(c)).1
 }
+
+// Commas have to separate thousands, so that 100,5 isn't taken for 1005, or 0,500 for 500.
+pub fn without_commas(written: Str) -> Text? {
+  plain = written.replace(",", "")
+  is_grouped = written == plain.with_commas() and not written.starts_with("0")
+  if written == plain or is_grouped { plain } else { none }
+}
