@@ -5,6 +5,8 @@ test bearing_in {
   "a pin on U.S. 50 West, then n 45 e 50 feet"   => "n 45 e"
   "a pin thence N. 5 deg. 30'\n E., 20 feet"     => "N. 5 deg. 30'\n E"
   "a pin at N 400 E, and on N95d30m00sE"         => "N95d30m00sE"
+  "a pin, N 95.30.15 E"                          => "N 95.30.15 E"
+  "a pin, N 95.30.15 SE"                         => none
   "a pin on Road N.400 E"                        => none
   "a pin on the northern 45° bend, east of here" => none
   "a pin N 45° Eastman Road"                     => none
@@ -105,7 +107,7 @@ table Lead | spellings: Str {
   loose    | "Northerly|Southerly|northerly,|northward|S'ly|Nly"
 }
 
-table Figures | spellings: Str {
+table Between | spellings: Str {
   small       | "45|5|90|090|90.0|0.95|.95|45-30|45,30|45 30'|2'-3\"|1-1/2\"|0.3'±|45-300|1/2 400-"
   large       | "91|90.5|400|1,200|5000.00,|95-30|95,30|1,234,567.89|5000.00,2000.00|100'-6 1/2\""
   degrees     | "45°|95°30'|400º|95˚|95 deg.|95 degrees|95d30m|95%%d|95o30'|1/2°|95½°|45.5 degree"
@@ -117,7 +119,7 @@ table Tail | spellings: Str {
   loose    | "Easterly|westerly|eastward|Wly"
 }
 
-table is_bearing(lead: Lead, between: Figures, tail: Tail) -> Bool {
+table is_bearing(lead: Lead, between: Between, tail: Tail) -> Bool {
   _      | :degrees or :three_parts | _      => true
   :plain | :small                   | :plain => true
   _      | _                        | _      => false
@@ -130,7 +132,7 @@ fn spelled(edit rng: random.Rng, spellings: Str) -> Text {
 test "figures between two directions are refused just when the rule says so" (seed: u64) {
   var rng = random.new(seed)
   for lead in Lead.all {
-    for between in Figures.all {
+    for between in Between.all {
       for tail in Tail.all {
         parts = [lead.spellings, between.spellings, tail.spellings].map(it => spelled(edit rng, it))
 
