@@ -1,7 +1,7 @@
 // Helpers for the tests that run the real server, on a simulated network, disk and clock.
 import json
-import server/scenarios { Reply, TestClient, anonymous, as_user }
-import ./loops { loop_of, written }
+import server/scenarios { Reply, TestClient, anonymous, as_user, start }
+import ./loops { loop_of, rectangle, written }
 import ./survey { Resolution }
 
 pub const admin_settings: List<Text> = ["ADMIN_NAME=admin", "ADMIN_PASSWORD=admin password"]
@@ -11,11 +11,30 @@ pub fn log_in(name: Str) -> TestClient {
     .with_login(anonymous().post("/login", "name={name}&password={name}+password", :form))
 }
 
+pub fn new_admin(name: Str) -> TestClient {
+  start(["ADMIN_NAME={name}", "ADMIN_PASSWORD={name} password"])
+  log_in(name)
+}
+
+pub fn invite(admin: TestClient, name: Str) -> Reply {
+  admin.post("/people", json.object().put("name", name).finish())
+}
+
+pub fn join(invited: Reply) -> Reply {
+  password = "{invited.text_at("name")} password"
+  joining = json.object().put("code", invited.text_at("code")).put("password", password)
+  anonymous().post("/join", joining.finish())
+}
+
+// People are numbered from 0, in the order that they were added.
+pub fn disable(admin: TestClient, person: Int) -> Reply {
+  admin.delete("/people/{admin.get("/people").text_at("people.{person}.id")}")
+}
+
 // Invites someone, has them choose a password, and gives them duties. Returns their id too.
 pub fn hire(admin: TestClient, name: Str, duties: Str) -> (TestClient, Text) {
-  invited = admin.post("/people", json.object().put("name", name).finish())
-  joining = json.object().put("code", invited.text_at("code")).put("password", "{name} password")
-  expect anonymous().post("/join", joining.finish()).status() == 204
+  invited = invite(admin, name)
+  expect join(invited).status() == 204
 
   id = invited.text_at("id")
   expect admin.put("/people/{id}/duties", duties).status() == 200
@@ -24,7 +43,6 @@ pub fn hire(admin: TestClient, name: Str, duties: Str) -> (TestClient, Text) {
 
 pub const crew_duties = `{"duties":["field_crew"]}`
 pub const drafter_duties = `{"duties":["drafter"]}`
-pub const lot_7 = `{"parcel":"Lot 7","unit":"feet"}`
 
 pub data Firm { crew: TestClient, drafter: TestClient, checker: TestClient, surveyor: TestClient }
 
@@ -39,7 +57,21 @@ pub fn hire_firm(prefix: Str = "") -> Firm {
   }
 }
 
-pub const rectangle = "N 100, E 50, S 100, W 50"
+// The body that opens a survey of this parcel, with no citation.
+pub fn named(parcel: Str, unit: Str = "feet") -> Text {
+  json.object().put("parcel", parcel).put("unit", unit).finish()
+}
+
+pub const lot_7 = named("Lot 7")
+
+// The body that opens a survey which cites this one.
+pub fn replacing(survey: Reply, parcel: Str = "Lot 7") -> Text {
+  json.object()
+    .put("parcel", parcel)
+    .put("unit", "feet")
+    .put("replaces", survey.text_at("id"))
+    .finish()
+}
 
 // Each step below takes a reply that shows a survey, and acts on that revision of it.
 pub fn step(client: TestClient, name: Str, survey: Reply, take body: json.Writer) -> Reply {
@@ -88,26 +120,36 @@ pub fn rename(client: TestClient, survey: Reply, parcel: Str) -> Reply {
   step(client, "rename", survey, json.object().put("parcel", parcel))
 }
 
-pub fn Firm.checked(self, opening: Str = lot_7) -> Reply {
-  approve(@checker, describe(@drafter, @measured(opening)))
+// Opens a survey, and sends in its loop.
+pub fn Firm.measured(self, opening: Str = lot_7, legs: Str = rectangle) -> Reply {
+  measure(@crew, @crew.post("/surveys", opening), legs)
 }
 
-pub fn Firm.measured(self, opening: Str = lot_7) -> Reply {
-  measure(@crew, @crew.post("/surveys", opening))
+// Opens a survey, and takes every step but its seal.
+pub fn Firm.checked(self, opening: Str = lot_7) -> Reply {
+  approve(@checker, describe(@drafter, @measured(opening)))
 }
 
 pub fn reload(client: TestClient, survey: Reply) -> Reply {
   client.get("/surveys/{survey.text_at("id")}")
 }
 
+// One field of each survey in a list.
+pub fn listed(client: TestClient, path: Str, field: Str) -> List<Text> {
+  page = client.get(path)
+  List.filled_by(page.int_at("surveys.size"), at => page.text_at("surveys.{at}.{field}"))
+}
+
 pub fn is_refused(reply: Reply, status: Int, code: Str) -> Bool {
   reply.status() == status and reply.text_at("error") == code
 }
 
-pub fn replacing(survey: Reply, parcel: Str = "Lot 7") -> Text {
-  json.object()
-    .put("parcel", parcel)
-    .put("unit", "feet")
-    .put("replaces", survey.text_at("id"))
-    .finish()
+pub fn expect_only_renamed(was: Reply, now: Reply) {
+  expect now.text_at("renamed.from") == was.text_at("parcel")
+  expect now.int_at("revision") == was.int_at("revision") + 1
+  for member in json.parse(was.body).root().entries() {
+    field = member.name
+    if field is "parcel" | "revision" | "renamed" { continue }
+    expect now.json_at(field) == was.json_at(field)
+  }
 }

@@ -35,6 +35,8 @@ fn curve_of(text: Str) -> Curve {
 
 pub fn loop_of(text: Str) -> Legs { text.split(',').map(part => leg_of(part)) }
 
+pub const rectangle = "N 100, E 50, S 100, W 50"
+
 // No two of its sides are parallel, or of the same length.
 pub fn pentagon() -> Legs {
   loop_of(

@@ -7,8 +7,9 @@ import server/access_test { Customer }
 import server/request_search
 import server/scenarios { Reply, TestClient, anonymous, move_clock, power_loss, start }
 import ./firm {
-  Firm, admin_settings, approve, crew_duties, describe, describe_containing, step, drafter_duties,
-  hire, hire_firm, is_refused, log_in, lot_7, measure, reload, withdraw, replacing, seal, send_back,
+  Firm, admin_settings, approve, crew_duties, describe, describe_containing, disable,
+  expect_only_renamed, invite, join, listed, named, new_admin, step, drafter_duties, hire,
+  hire_firm, is_refused, log_in, lot_7, measure, reload, withdraw, replacing, seal, send_back,
   rename,
 }
 import ./loops { corner_lot, cul_de_sac, loop_of, notch, tie, two_tracts, written }
@@ -20,7 +21,7 @@ test "the crew opens a survey of a named parcel" with scenarios {
     (crew, _) = hire(log_in("admin"), "cruz", crew_duties)
     opened = crew.post("/surveys", lot_7)
     expect opened.status() == 201 and opened.text_at("opened.name") == "cruz"
-    expect crew.post("/surveys", `{"parcel":" ","unit":"feet"}`).status() == 400
+    expect crew.post("/surveys", named(" ")).status() == 400
     expect anonymous().post("/surveys", lot_7).status() == 401
   })
 }
@@ -32,7 +33,7 @@ test "only the admin gives duties, and a change applies at once" with scenarios 
     expect admin.post("/surveys", lot_7).status() == 403
     expect dana.post("/surveys", lot_7).status() == 403
     expect dana.put("/people/{id}/duties", crew_duties).status() == 403
-    expect dana.post("/people", `{"name":"eve"}`).status() == 403
+    expect invite(dana, "eve").status() == 403
 
     expect admin.put("/people/{id}/duties", crew_duties).status() == 200
     expect dana.post("/surveys", lot_7).status() == 201
@@ -57,11 +58,10 @@ test "a surveyor has a license, and nobody else does" with scenarios {
 test "a code works once, and the admin can't invite their way into an account" with scenarios {
   with_server(() => {
     admin = log_in("admin")
-    code = admin.post("/people", `{"name":"sam"}`).text_at("code")
-    joining = json.object().put("code", code).put("password", "sam password").finish()
-    expect anonymous().post("/join", joining).status() == 204
-    expect anonymous().post("/join", joining).status() == 403
-    expect admin.post("/people", `{"name":"sam"}`).status() == 409
+    invited = invite(admin, "sam")
+    expect join(invited).status() == 204
+    expect join(invited).status() == 403
+    expect invite(admin, "sam").status() == 409
 
     change = `{"password":"sam password","new_password":"a better password"}`
     expect log_in("sam").post("/password", change).status() == 200
@@ -78,11 +78,6 @@ test "logging out ends just that session, and the health check needs none" with 
     expect first.get("/surveys").status() == 200
     expect anonymous().get("/healthz").status() == 200
   })
-}
-
-fn new_admin(name: Str) -> TestClient {
-  start(["ADMIN_NAME={name}", "ADMIN_PASSWORD={name} password"])
-  log_in(name)
 }
 
 test "an admin who has left can be shut out" with scenarios {
@@ -106,21 +101,6 @@ test "an admin can disable just the admins who came before" with scenarios {
     start([])
     expect admins[target].get("/people").status() == if target < caller { 401 } else { 200 }
   })
-}
-
-fn invite(admin: TestClient, name: Str) -> Reply {
-  admin.post("/people", json.object().put("name", name).finish())
-}
-
-fn join(invited: Reply) -> Reply {
-  password = "{invited.text_at("name")} password"
-  joining = json.object().put("code", invited.text_at("code")).put("password", password)
-  anonymous().post("/join", joining.finish())
-}
-
-// People are numbered from 0, in the order that they were added.
-fn disable(admin: TestClient, person: Int) -> Reply {
-  admin.delete("/people/{admin.get("/people").text_at("people.{person}.id")}")
 }
 
 test "a disabled admin can't come back with a code that they kept" with scenarios {
@@ -210,29 +190,29 @@ test "no code outlasts its admin by racing with their being disabled" with scena
 
 test "a loop stays in the field until it closes without crossing" with scenarios {
   with_server(() => {
-    crew = hire_firm().crew
-    missed = measure(crew, crew.post("/surveys", lot_7), "N 110, E 50, S 100, W 50")
+    firm = hire_firm()
+    missed = firm.measured(legs: "N 110, E 50, S 100, W 50")
     expect missed.text_at("stage") == "field"
     expect missed.json_at("fieldwork.traverse.closure.miss") == "10.0000"
     expect missed.int_at("fieldwork.traverse.suspects.0.leg") == 1
 
-    crossed = measure(crew, missed, "N 10, E 20, N 10, W 10, S 20, W 10")
+    crossed = measure(firm.crew, missed, "N 10, E 20, N 10, W 10, S 20, W 10")
     expect crossed.text_at("stage") == "field"
     expect crossed.json_at("fieldwork.traverse.crossing") == `{"leg":2,"other_leg":5}`
 
-    accepted = measure(crew, crossed)
+    accepted = measure(firm.crew, crossed)
     expect accepted.text_at("stage") == "drafting"
     expect accepted.text_at("fieldwork.traverse.legs.3.bearing") == `S 90°00'00" W`
-    expect is_refused(measure(crew, accepted), 409, "wrong_stage")
-    expect is_refused(measure(crew, crossed), 409, "out_of_date")
-    expect reload(crew, accepted).body == accepted.body
+    expect is_refused(measure(firm.crew, accepted), 409, "wrong_stage")
+    expect is_refused(measure(firm.crew, crossed), 409, "out_of_date")
+    expect reload(firm.crew, accepted).body == accepted.body
   })
 }
 
 test "an oblique loop that misses by exactly the tolerance can be sealed" with scenarios {
   with_server(() => {
     firm = hire_firm()
-    over = measure(firm.crew, firm.crew.post("/surveys", lot_7), tie.replace("250.05", "250.051"))
+    over = firm.measured(legs: tie.replace("250.05", "250.051"))
     expect over.text_at("stage") == "field"
     expect over.json_at("fieldwork.traverse.closure.miss") == "0.1010"
     expect over.int_at("fieldwork.traverse.closure.precision") == 9_900
@@ -251,11 +231,11 @@ test "an oblique loop that misses by exactly the tolerance can be sealed" with s
 
 test "two tracts that share a monument can't be measured as one loop" with scenarios {
   with_server(() => {
-    crew = hire_firm().crew
-    touching = measure(crew, crew.post("/surveys", lot_7), two_tracts)
+    firm = hire_firm()
+    touching = firm.measured(legs: two_tracts)
     expect touching.status() == 200 and touching.text_at("stage") == "field"
     expect touching.json_at("fieldwork.traverse.crossing") == `{"leg":1,"other_leg":3}`
-    expect reload(crew, touching).body == touching.body
+    expect reload(firm.crew, touching).body == touching.body
   })
 }
 
@@ -280,8 +260,8 @@ test "a leg that can't be kept exactly is refused, and not rounded" with scenari
 
 test "a curve comes back as it was sent, even from the disk" with scenarios {
   with_server(() => {
-    crew = hire_firm().crew
-    measured = measure(crew, crew.post("/surveys", lot_7), corner_lot)
+    firm = hire_firm()
+    measured = firm.measured(legs: corner_lot)
     expect measured.text_at("stage") == "drafting"
     expect measured.json_at("fieldwork.traverse.closure.perimeter") == "439.270"
     expect measured.json_at("fieldwork.traverse.legs.1.curve")
@@ -289,14 +269,14 @@ test "a curve comes back as it was sent, even from the disk" with scenarios {
 
     power_loss()
     start([])
-    expect reload(crew, measured).body == measured.body
+    expect reload(firm.crew, measured).body == measured.body
   })
 }
 
 test "only a loop or a description that passes has an area" with scenarios {
   with_server(() => {
     firm = hire_firm()
-    missed = measure(firm.crew, firm.crew.post("/surveys", lot_7), cul_de_sac(50.08))
+    missed = firm.measured(legs: cul_de_sac(50.08))
     expect missed.text_at("stage") == "field" and not missed.contains("area")
 
     inward = cul_de_sac(50).replace("right", "left")
@@ -316,12 +296,12 @@ test "only a loop or a description that passes has an area" with scenarios {
 
 test "the area of a loop with a small miss depends on its first corner" with scenarios {
   with_server(() => {
-    crew = hire_firm().crew
+    firm = hire_firm()
     for (legs, area) in [
       ("N 300, E 400, S 300, W 400.05", "120000.00"),
       ("W 400.05, N 300, E 400, S 300", "120007.50"),
     ] {
-      measured = measure(crew, crew.post("/surveys", lot_7), legs)
+      measured = firm.measured(legs: legs)
       expect measured.text_at("stage") == "drafting"
       expect measured.json_at("fieldwork.traverse.closure.miss") == "0.0500"
       expect measured.json_at("fieldwork.traverse.area") == area
@@ -351,7 +331,7 @@ test "a curve that's out of bounds, or doesn't fit its chord, is refused" with s
     expect firm.crew.post(path, good).status() == 200
 
     misfit = corner_lot.replace("39.27", "39.37")
-    expect measure(firm.crew, firm.crew.post("/surveys", lot_7), misfit).status() == 400
+    expect firm.measured(legs: misfit).status() == 400
     refused = describe(firm.drafter, firm.measured(), misfit)
     expect is_refused(refused, 422, "unreadable")
     expect refused.text_at("message").starts_with("course 2: its chord")
@@ -362,7 +342,7 @@ test "a loop is judged by the tolerance that a surveyor has set" with scenarios 
   with_server(() => {
     firm = hire_firm()
     one_in_6000 = "N 100.05, E 50, S 100, W 50"
-    missed = measure(firm.crew, firm.crew.post("/surveys", lot_7), one_in_6000)
+    missed = firm.measured(legs: one_in_6000)
     expect missed.text_at("stage") == "field"
 
     expect firm.crew.put("/tolerance", `{"tolerance":5000}`).status() == 403
@@ -383,7 +363,7 @@ test "a description is held to the tolerance that its loop was accepted under" w
     expect too_loose.int_at("description.traverse.closure.tolerance") == 10_000
     expect is_refused(approve(firm.checker, too_loose, [1]), 409, "bad_boundary")
 
-    lenient = measure(firm.crew, firm.crew.post("/surveys", lot_7), one_in_6000)
+    lenient = firm.measured(legs: one_in_6000)
     expect firm.surveyor.put("/tolerance", `{"tolerance":20000}`).status() == 200
     checked = approve(firm.checker, describe(firm.drafter, lenient, one_in_6000))
     expect checked.int_at("description.traverse.closure.tolerance") == 5_000
@@ -399,7 +379,7 @@ test "a description is held to the tolerance that its loop was accepted under" w
 test "a description is compared with the accepted loop, and can be redrafted" with scenarios {
   with_server(() => {
     firm = hire_firm()
-    missed = measure(firm.crew, firm.crew.post("/surveys", lot_7), "N 110, E 50, S 100, W 50")
+    missed = firm.measured(legs: "N 110, E 50, S 100, W 50")
     expect is_refused(describe(firm.drafter, missed), 409, "wrong_stage")
 
     measured = measure(firm.crew, missed)
@@ -429,7 +409,7 @@ test "as many courses as legs are paired by number, even if some would match els
   with_server(() => {
     firm = hire_firm()
     legs = "N 100, N 200, E 400, S 300, W 400"
-    measured = measure(firm.crew, firm.crew.post("/surveys", lot_7), legs)
+    measured = firm.measured(legs: legs)
     drafted = describe(firm.drafter, measured, "N 300, E 400, S 300, W 150, W 250")
     expect drafted.int_at("description.differences.size") == 5
 
@@ -446,7 +426,7 @@ test "as many courses as legs are paired by number, even if some would match els
 // Measures a lot, and describes it with this as its first course's monument.
 fn describe_monument(firm: Firm, monument: Str) -> Reply {
   legs = "N 300, E 400, S 300, W 400"
-  measured = measure(firm.crew, firm.crew.post("/surveys", lot_7), legs)
+  measured = firm.measured(legs: legs)
   text = written(loop_of(legs)).replace_first("a stake", monument)
   step(firm.drafter, "description", measured, json.object().put("text", text))
 }
@@ -551,7 +531,7 @@ test "no reason gets a description through that misses or crosses itself" with s
 test "no reason gets a description through that comes too near itself" with scenarios {
   with_server(() => {
     firm = hire_firm()
-    measured = measure(firm.crew, firm.crew.post("/surveys", lot_7), notch(99.99))
+    measured = firm.measured(legs: notch(99.99))
     expect measured.text_at("stage") == "drafting"
 
     drafted = describe(firm.drafter, measured, notch(99.991))
@@ -564,11 +544,7 @@ test "no reason gets a description through that comes too near itself" with scen
 test "a stated area is compared to as many places as it has" with scenarios {
   with_server(() => {
     firm = hire_firm()
-    var draft = describe(
-      firm.drafter,
-      measure(firm.crew, firm.crew.post("/surveys", lot_7), corner_lot),
-      corner_lot,
-    )
+    var draft = describe(firm.drafter, firm.measured(legs: corner_lot), corner_lot)
     expect draft.json_at("description.differences") == "[]"
     for area in ["0.284 acres, more or less.", "12,366 square feet", "12365.8400 square feet"] {
       draft = describe_containing(firm.drafter, draft, corner_lot, area)
@@ -598,7 +574,7 @@ test "a loop's area is rounded to two places before it's compared" with scenario
   with_server(() => {
     firm = hire_firm()
     legs = "N 5, E 20.299, S 5, W 20.299"  // It encloses 101.495.
-    measured = measure(firm.crew, firm.crew.post("/surveys", lot_7), legs)
+    measured = firm.measured(legs: legs)
     expect measured.json_at("fieldwork.traverse.area") == "101.50"
 
     up = describe_containing(firm.drafter, measured, legs, "102 square feet")
@@ -612,7 +588,7 @@ test "a loop's area is rounded to two places before it's compared" with scenario
 test "a curve and an area that differ are sealed only with a reason for each" with scenarios {
   with_server(() => {
     firm = hire_firm()
-    measured = measure(firm.crew, firm.crew.post("/surveys", lot_7), corner_lot)
+    measured = firm.measured(legs: corner_lot)
     slipped = corner_lot.replace("39.27", "39.28")
     draft = describe_containing(firm.drafter, measured, slipped, "0.29 acres")
     expect draft.json_at("description.differences.0")
@@ -638,8 +614,7 @@ test "a survey in meters states its area in hectares" with scenarios {
   with_server(() => {
     firm = hire_firm()
     legs = "E 150, N 83, W 150, S 83"
-    opened = firm.crew.post("/surveys", lot_7.replace("feet", "meters"))
-    measured = measure(firm.crew, opened, legs)
+    measured = firm.measured(named("Lot 7", "meters"), legs)
     expect measured.json_at("fieldwork.traverse.area") == "12450.00"
 
     right = describe_containing(firm.drafter, measured, legs, "1.25 hectares")
@@ -661,7 +636,7 @@ test "a check of one draft doesn't count for the next" with scenarios {
 test "work that's sent back is done again, and stays in the history" with scenarios {
   with_server(() => {
     firm = hire_firm()
-    checked = approve(firm.checker, describe(firm.drafter, firm.measured()))
+    checked = firm.checked()
     expect send_back(firm.crew, checked, "field").status() == 403
 
     to_drafter = send_back(firm.surveyor, checked, "drafter")
@@ -790,8 +765,7 @@ test "a sealed survey is replaced only by a new one that cites it" with scenario
 
     first = seal(firm.surveyor, checked)
     for name in ["Lot 7", " LOT  7", "lot\u{a0}7"] {
-      uncited = json.object().put("parcel", name).put("unit", "meters").finish()
-      expect is_refused(firm.crew.post("/surveys", uncited), 409, "must_cite")
+      expect is_refused(firm.crew.post("/surveys", named(name, "meters")), 409, "must_cite")
     }
 
     expect is_refused(firm.crew.post("/surveys", replacing(first, "Lot 8")), 409, "bad_citation")
@@ -926,15 +900,10 @@ test "a character that can't be seen doesn't make a second parcel of the same na
     firm = hire_firm()
     first = seal(firm.surveyor, firm.checked())
     for name in ["Lot\u{200b} 7", "\u{feff}Lot 7", "Lo\u{ad}t 7", "Lot 7\u{fe0f}", "\u{2060}"] {
-      uncited = json.object().put("parcel", name).put("unit", "feet").finish()
-      expect firm.crew.post("/surveys", uncited).status() == 400
+      expect firm.crew.post("/surveys", named(name)).status() == 400
       expect is_refused(firm.crew.post("/surveys", replacing(first, name)), 409, "bad_citation")
     }
   })
-}
-
-fn named(parcel: Str) -> Text {
-  json.object().put("parcel", parcel).put("unit", "feet").finish()
 }
 
 test "a name has at most 200 bytes" with scenarios {
@@ -1132,7 +1101,7 @@ test "surveys are listed by stage and by parcel, a page at a time" with scenario
     first = seal(firm.surveyor, firm.checked())
     second = seal(firm.surveyor, firm.checked(replacing(first)))
     _ = firm.measured(replacing(second))
-    other = firm.measured(`{"parcel":"Lot 8","unit":"meters"}`)
+    other = firm.measured(named("Lot 8", "meters"))
 
     expect firm.drafter.get("/surveys?stage=drafting").int_at("surveys.size") == 2
     expect firm.drafter.get("/surveys?parcel=lot+7").int_at("surveys.size") == 3
@@ -1162,15 +1131,11 @@ test "the crew corrects a mistyped name" with scenarios {
 
 const lot_71_legs = "N 00-00-00 E 300, N 90-00-00 E 400, S 00-00-00 E 300, N 90-00-00 W 400"
 
-fn measured_lot_71(crew: TestClient) -> Reply {
-  measure(crew, crew.post("/surveys", named("Lot 71")), lot_71_legs)
-}
-
 test "a checked survey keeps its work when it's renamed, and is sealed so" with scenarios {
   with_server(() => {
     firm = hire_firm()
     slipped = lot_71_legs.replace_first("400", "400.01")
-    drafted = describe(firm.drafter, measured_lot_71(firm.crew), slipped)
+    drafted = describe(firm.drafter, firm.measured(named("Lot 71"), lot_71_legs), slipped)
     checked = approve(firm.checker, drafted, [1])
     renamed = rename(firm.surveyor, checked, "Lot 17")
     expect renamed.int_at("revision") == 5 and renamed.text_at("stage") == "sealing"
@@ -1189,12 +1154,6 @@ test "a checked survey keeps its work when it's renamed, and is sealed so" with 
     expect is_refused(firm.crew.post("/surveys", named("Lot 17")), 409, "must_cite")
     expect firm.crew.post("/surveys", named("Lot 71")).status() == 201
   })
-}
-
-// One field of each survey in a list.
-fn listed(client: TestClient, path: Str, field: Str) -> List<Text> {
-  page = client.get(path)
-  List.filled_by(page.int_at("surveys.size"), at => page.text_at("surveys.{at}.{field}"))
 }
 
 test "a renamed survey is listed in its old place, and found by its new name alone" with scenarios {
@@ -1269,7 +1228,7 @@ test "a correction is refused for a blank name first, then its revision, and the
 test "a correction outlasts a send-back, and a send-back outlasts a correction" with scenarios {
   with_server(() => {
     firm = hire_firm()
-    renamed = rename(firm.crew, measured_lot_71(firm.crew), "Lot 17")
+    renamed = rename(firm.crew, firm.measured(named("Lot 71"), lot_71_legs), "Lot 17")
     returned = send_back(firm.checker, renamed, "field")
     expect returned.text_at("parcel") == "Lot 17" and not returned.contains("fieldwork")
     expect returned.json_at("renamed") == renamed.json_at("renamed")
@@ -1340,16 +1299,6 @@ test "a survey that an earlier build stored can be renamed, and keeps its verdic
     expect listed(pat, "/surveys?parcel=Lot+8", "id").is_empty()
     expect_revisions(pat, revisions_before_clearance.lines())
   })
-}
-
-fn expect_only_renamed(was: Reply, now: Reply) {
-  expect now.text_at("renamed.from") == was.text_at("parcel")
-  expect now.int_at("revision") == was.int_at("revision") + 1
-  for member in json.parse(was.body).root().entries() {
-    field = member.name
-    if field is "parcel" | "revision" | "renamed" { continue }
-    expect now.json_at(field) == was.json_at(field)
-  }
 }
 
 type Move = measure | miss | describe | approve | to_drafter | to_field | seal | withdraw
@@ -1498,7 +1447,7 @@ test "every part of a bearing comes back from the disk as it was sent" with scen
   with_server(() => {
     firm = hire_firm()
     legs = "N 17-03-59 E 10, S 89-59-01 E 20, S 0-0-1 W 30, N 90-0-0 W 40, N 0-0-0 W 50"
-    sent = measure(firm.crew, firm.crew.post("/surveys", lot_7), legs)
+    sent = firm.measured(legs: legs)
     power_loss()
     start([])
     kept = reload(firm.crew, sent)
@@ -1515,10 +1464,7 @@ fn set_up_firm(name: Str) -> Customer {
   spare = leaver.with_login(leaver.post("/password", change.finish()))
 
   parcel = "{name}'s lot"
-  sealed = seal(
-    firm.surveyor,
-    firm.checked(json.object().put("parcel", parcel).put("unit", "feet").finish()),
-  )
+  sealed = seal(firm.surveyor, firm.checked(named(parcel)))
   again = replacing(sealed, parcel)
   _ = spare.post("/surveys", again)
   _ = firm.checked(again)

@@ -1,14 +1,12 @@
 // These tests break each rule in `State.rules` on purpose. The routes never do, so nothing else
 // would notice if a rule were weakened or removed.
 import json
-import ./loops { loop_of, written }
+import ./loops { loop_of, rectangle, written }
 import ./survey { Renamed, Seal, SentBack, Withdrawal }
 
 fn stamp(person: Str) -> Stamp { Stamp { person, name: person, at: Moment.epoch() } }
 
 fn seal_of(person: Str) -> Seal { Seal { license: "LS 1", by: stamp(person) } }
-
-const rectangle = "N 100, E 50, S 100, W 50"
 
 fn opened(parcel: Str, replaces: Text? = none) -> Survey {
   Survey(parcel, :feet, replaces, stamp("cruz"))

@@ -1,12 +1,12 @@
 import json
 import random
-import ./loops { loop_of, written }
+import ./loops { loop_of, rectangle, written }
 
 const someone = Stamp { person: "1", name: "pat", at: Moment.epoch() }
 
 fn drafted() -> Survey {
   Survey("Lot 7", :feet, none, someone)
-    .measured(loop_of("N 100, E 50, S 100, W 50"), 10_000, someone)
+    .measured(loop_of(rectangle), 10_000, someone)
     .described(written(loop_of("N 100.01, E 50, S 100.01, W 25, W 25")), someone)
 }
 
