@@ -2,10 +2,10 @@
 import json
 import random
 import tasks
-import unicode
 import server/access_test { Customer }
 import server/request_search
 import server/scenarios { Reply, TestClient, anonymous, move_clock, power_loss, start }
+import ./characters { characters_with, unseen_characters }
 import ./firm {
   Firm, admin_settings, approve, crew_duties, describe, describe_containing, disable,
   expect_only_renamed, invite, join, listed, named, new_admin, step, drafter_duties, hire,
@@ -985,15 +985,6 @@ test "namesakes that an earlier build sealed read back, and each can be replaced
   })
 }
 
-fn characters_with(property: Str) -> List<Char> {
-  var found = List<Char>()
-  for range in (unicode.property_ranges(property) else panic("it's a property")).chunks(2) {
-    for code in range[0]..=range[1] { found.push(Char.of(u32(code)) else panic("it's a Char")) }
-  }
-
-  found
-}
-
 test "no style of dash or quotation mark avoids citing a sealed survey" with scenarios {
   with_server(() => {
     firm = hire_firm()
@@ -1024,17 +1015,6 @@ test "a difference is resolved only by a reason that can be seen" with scenarios
     expect resolve(firm.checker, drafted, "\u{200b}").status() == 400
     expect resolve(firm.checker, drafted, "\u{26a0}\u{fe0f} See Peña's\r\n\tdeed.").status() == 200
   })
-}
-
-// The first of each run of characters that show nothing, and three that Unicode doesn't list so.
-fn unseen_characters() -> List<Char> {
-  var found: List<Char> = ['\u{2800}', '\u{fff9}', '\u{fffc}']
-  for kind in ["Default_Ignorable_Code_Point", "Bidi_Control", "Cc"] {
-    ranges = unicode.property_ranges(kind) else panic("it's a property")
-    for range in ranges.chunks(2) { found.push(Char.of(u32(range[0])) else panic("it's a Char")) }
-  }
-
-  found
 }
 
 test "no words that go on a record are invisible, or shown backward" with scenarios {

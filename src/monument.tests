@@ -1,4 +1,5 @@
 import random
+import ./characters { char_of }
 import ./description { problem_with }
 
 test bearing_in {
@@ -146,7 +147,7 @@ test "figures between two directions are refused just when the rule says so" (se
 
 test "no punctuation, symbol or accent in Unicode hides a bearing" {
   for code in 0..0x3100 {
-    mark = Char.of(u32(code)) else continue
+    mark = char_of(code)
     is_mark = unicode.is_punctuation_or_symbol(mark)
       or unicode.category(mark) is :modifier_letter | :nonspacing_mark | :other_number
 

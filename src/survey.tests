@@ -1,5 +1,6 @@
 import json
 import random
+import ./characters { char_of }
 import ./loops { loop_of, rectangle, written }
 
 const someone = Stamp { person: "1", name: "pat", at: Moment.epoch() }
@@ -92,8 +93,6 @@ test "words aren't run together" {
   expect parcel_key("Lot 7 7") != parcel_key("Lot 77")
   expect parcel_key("Lot 7") != parcel_key("Lot7")
 }
-
-fn char_of(code: Int) -> Char { Char.of(u32(code)) else panic("it's a character") }
 
 test "every letter matches its other cases, and every kind of space matches a plain one" {
   for pair in unicode.case_pairs().chunks(2) {
