@@ -1,4 +1,5 @@
-// These tests run the real server on a simulated network, disk and clock.
+// A scene runs the real server on a simulated network, disk and clock. Those that try every route
+// are here, and scenes/ has a file for each subject.
 import json
 import random
 import tasks
@@ -6,15 +7,20 @@ import server/access_test { Customer }
 import server/request_search
 import server/scenarios { Reply, TestClient, anonymous, move_clock, power_loss, start }
 import ./characters { characters_with, unseen_characters }
-import ./firm {
-  Firm, admin_settings, approve, crew_duties, describe, describe_containing, disable,
-  expect_only_renamed, invite, join, listed, named, new_admin, step, drafter_duties, hire,
-  hire_firm, is_refused, log_in, lot_7, measure, reload, withdraw, replacing, seal, send_back,
-  rename,
-}
 import ./loops { corner_lot, cul_de_sac, loop_of, notch, tie, two_tracts, written }
+import ./scenes/firm {
+  Firm, admin_settings, approve, crew_duties, describe, describe_containing, disable,
+  expect_only_renamed, hire, hire_firm, is_refused, listed, log_in, lot_7, measure, named,
+  new_admin, reload, rename, replacing, seal, send_back, step, withdraw,
+}
 
-fn with_server(scene: fn()) { scenarios.run(main, settings: admin_settings, scene) }
+// Only this file can see `main`, so every scene starts the server through this.
+pub fn run_server(settings: [Str] = [], files: [(Str, [u8])] = [], scene: fn()) {
+  scenarios.run(main, settings: settings, files: files, scene)
+}
+
+// The server has an empty store, and one admin.
+pub fn with_server(scene: fn()) { run_server(settings: admin_settings, scene) }
 
 test "the crew opens a survey of a named parcel" with scenarios {
   with_server(() => {
@@ -23,168 +29,6 @@ test "the crew opens a survey of a named parcel" with scenarios {
     expect opened.status() == 201 and opened.text_at("opened.name") == "cruz"
     expect crew.post("/surveys", named(" ")).status() == 400
     expect anonymous().post("/surveys", lot_7).status() == 401
-  })
-}
-
-test "only the admin gives duties, and a change applies at once" with scenarios {
-  with_server(() => {
-    admin = log_in("admin")
-    (dana, id) = hire(admin, "dana", drafter_duties)
-    expect admin.post("/surveys", lot_7).status() == 403
-    expect dana.post("/surveys", lot_7).status() == 403
-    expect dana.put("/people/{id}/duties", crew_duties).status() == 403
-    expect invite(dana, "eve").status() == 403
-
-    expect admin.put("/people/{id}/duties", crew_duties).status() == 200
-    expect dana.post("/surveys", lot_7).status() == 201
-    expect dana.get("/people").text_at("people.1.duties.0") == "field_crew"
-
-    expect admin.delete("/people/{id}").status() == 204
-    expect dana.post("/surveys", lot_7).status() == 401
-  })
-}
-
-test "a surveyor has a license, and nobody else does" with scenarios {
-  with_server(() => {
-    admin = log_in("admin")
-    path = "/people/{hire(admin, "sam", crew_duties).1}/duties"
-    expect admin.put(path, `{"duties":["surveyor"]}`).status() == 400
-    expect admin.put(path, `{"duties":["surveyor"]}`).contains("a surveyor needs a license")
-    expect admin.put(path, `{"duties":["checker"],"license":"LS 1"}`).status() == 400
-    expect admin.put(path, `{"duties":["surveyor"],"license":"LS 1"}`).text_at("license") == "LS 1"
-  })
-}
-
-test "a code works once, and the admin can't invite their way into an account" with scenarios {
-  with_server(() => {
-    admin = log_in("admin")
-    invited = invite(admin, "sam")
-    expect join(invited).status() == 204
-    expect join(invited).status() == 403
-    expect invite(admin, "sam").status() == 409
-
-    change = `{"password":"sam password","new_password":"a better password"}`
-    expect log_in("sam").post("/password", change).status() == 200
-    expect anonymous().post("/login", `{"name":"sam","password":"sam password"}`).status() == 401
-  })
-}
-
-test "logging out ends just that session, and the health check needs none" with scenarios {
-  with_server(() => {
-    (first, _) = hire(log_in("admin"), "cruz", crew_duties)
-    second = log_in("cruz")
-    expect second.post("/logout", "").status() == 204
-    expect second.get("/surveys").status() == 401
-    expect first.get("/surveys").status() == 200
-    expect anonymous().get("/healthz").status() == 200
-  })
-}
-
-test "an admin who has left can be shut out" with scenarios {
-  with_server(() => {
-    leaver = log_in("admin")
-    path = "/people/{leaver.get("/people").text_at("people.0.id")}"
-    expect new_admin("noor").delete(path).status() == 204
-    expect leaver.put("{path}/duties", `{"duties":["surveyor"],"license":"LS 1"}`).status() == 401
-  })
-}
-
-test "an admin can disable just the admins who came before" with scenarios {
-  with_server(() => {
-    admins = [log_in("admin"), new_admin("noor"), new_admin("omar")]
-    start(admin_settings)  // Naming the first again doesn't put them back on top.
-
-    (caller, target) = (each(0..3), each(0..3))
-    id = admins[caller].get("/people").text_at("people.{target}.id")
-    expect admins[caller].delete("/people/{id}").status() == if target < caller { 204 } else { 403 }
-
-    start([])
-    expect admins[target].get("/people").status() == if target < caller { 401 } else { 200 }
-  })
-}
-
-test "a disabled admin can't come back with a code that they kept" with scenarios {
-  scenarios.run(main, settings: ["ADMIN_NAME=pat", "ADMIN_PASSWORD=pat password"], () => {
-    pat = log_in("pat")
-    (kim, _) = hire(pat, "kim", crew_duties)
-    sam = invite(pat, "sam")
-    licensed = `{"duties":["surveyor"],"license":"LS 1"}`
-    expect pat.put("/people/{sam.text_at("id")}/duties", licensed).status() == 200
-
-    lee = new_admin("lee")
-    other = invite(lee, "max")
-    expect disable(lee, 0).status() == 204
-    expect is_refused(join(sam), 403, "bad_code")
-
-    power_loss()
-    start([])
-    expect is_refused(join(sam), 403, "bad_code")
-    expect anonymous().post("/login", `{"name":"sam","password":"sam password"}`).status() == 401
-    expect kim.get("/people").status() == 200 and log_in("kim").get("/people").status() == 200
-    expect join(other).status() == 204
-
-    again = invite(lee, "sam")
-    expect is_refused(join(sam), 403, "bad_code")
-    expect join(again).status() == 204
-  })
-}
-
-data ModelCode { invited: Reply, name: Text, admin: Int, works: Bool = true }
-
-fn try_code(edit code: ModelCode, edit joined: Set<Text>) {
-  if code.works {
-    expect join(code.invited).status() == 204
-    joined.add(code.name)
-    code.works = false
-  } else {
-    expect is_refused(join(code.invited), 403, "bad_code")
-  }
-}
-
-test "a code works until it's used or replaced, or its admin is disabled" (seed: u8)
-    with scenarios {
-  set_time_limit(120s)
-  with_server(() => {
-    admins = [log_in("admin"), new_admin("noor"), new_admin("omar")]
-    var rng = random.new(seed), codes = List<ModelCode>(), joined = Set<Text>()
-    for leaver in 0..2 {
-      for _ in 0..12 {
-        (admin, name) = (rng.between(leaver, 2), "person{rng.below(12)}")
-        if joined.has(name) { continue }
-        for edit code in codes {
-          if code.name == name { code.works = false }
-        }
-
-        codes.push(ModelCode { invited: invite(admins[admin], name), name, admin })
-        tried = rng.below(codes.size)
-        if rng.chance(0.3) { try_code(edit codes[tried], edit joined) }
-      }
-
-      expect disable(admins[2], leaver).status() == 204
-      for edit code in codes {
-        if code.admin == leaver { code.works = false }
-      }
-    }
-
-    for edit code in codes { try_code(edit code, edit joined) }
-    for name in joined { expect log_in(name).get("/people").status() == 200 }
-  })
-}
-
-test "no code outlasts its admin by racing with their being disabled" with scenarios {
-  with_server(() => {
-    (leaver, noor) = (log_in("admin"), new_admin("noor"))
-    early = invite(leaver, "kim")
-    replies = simulate(only: [], () => tasks.map_index(3, i => {
-      if i == 0 { return invite(leaver, "sam") }
-      if i == 1 { return join(early) }
-      expect disable(noor, 0).status() == 204
-      noor.get("/people")
-    }))
-
-    expect replies[0].status() == 401 or is_refused(join(replies[0]), 403, "bad_code")
-    had_joined = replies[2].json_at("people.2.is_invited") == "false"
-    expect replies[1].status() == if had_joined { 204 } else { 403 }
   })
 }
 
@@ -795,18 +639,20 @@ const revisions_before_clearance: Str = embed "../test/before_clearance/revision
 // The build of commit 12465e3, which had no curves or areas, wrote this one. Both of its surveys
 // are 300 by 400 feet. Lot 7 is sealed, and Lot 8 is yet to be described.
 const before_curves = embed "../test/before_curves/store/"
+
 const revisions_before_curves: Str = embed "../test/before_curves/revisions.txt"
 
 // The build of commit 66dc22e wrote this one on 2027-01-08. It has an unused code for sam, four
 // sealed easements whose names have quotes, and Lot 8, which it sent back for a miss of exactly the
 // tolerance. The replies are for the latest revision of each.
 const before_inviters = embed "../test/before_inviters/store/"
+
 const revisions_before_inviters: Str = embed "../test/before_inviters/revisions.txt"
 
 fn with_old_store(old_store: [(Str, [u8])], scene: fn(TestClient)) {
   paths = old_store.map(((name, _)) => "data/{name}")
   files = List.filled_by(paths.size, at => (paths[at][..], old_store[at].1))
-  scenarios.run(main, files: files, () => {
+  run_server(files: files, () => {
     duties = `{"duties":["field_crew","drafter","checker","surveyor"],"license":"LS 1"}`
     scene(hire(new_admin("noor"), "pat", duties).0)
   })

@@ -1,8 +1,8 @@
 // Helpers for the tests that run the real server, on a simulated network, disk and clock.
 import json
 import server/scenarios { Reply, TestClient, anonymous, as_user, start }
-import ./loops { loop_of, rectangle, written }
-import ./survey { Resolution }
+import ../loops { loop_of, rectangle, written }
+import ../survey { Resolution }
 
 pub const admin_settings: List<Text> = ["ADMIN_NAME=admin", "ADMIN_PASSWORD=admin password"]
 
