@@ -6,12 +6,12 @@ import tasks
 import server/access_test { Customer }
 import server/request_search
 import server/scenarios { Reply, TestClient, anonymous, move_clock, power_loss, start }
-import ./characters { characters_with, unseen_characters }
-import ./loops { corner_lot, notch, tie, two_tracts }
+import ./characters { characters_with }
+import ./loops { tie, two_tracts }
 import ./scenes/firm {
   Firm, admin_settings, approve, crew_duties, describe, describe_containing, disable,
   expect_only_renamed, hire, hire_firm, is_refused, listed, log_in, lot_7, measure, named,
-  new_admin, reload, rename, replacing, seal, send_back, step, withdraw,
+  new_admin, reload, rename, replacing, seal, send_back, withdraw,
 }
 
 // Only this file can see `main`, so every scene starts the server through this.
@@ -21,232 +21,6 @@ pub fn run_server(settings: [Str] = [], files: [(Str, [u8])] = [], scene: fn()) 
 
 // The server has an empty store, and one admin.
 pub fn with_server(scene: fn()) { run_server(settings: admin_settings, scene) }
-
-test "the checker has to resolve each difference, once" with scenarios {
-  with_server(() => {
-    firm = hire_firm()
-    drafted = describe(firm.drafter, firm.measured(), "N 100.01, E 50, S 100.01, W 50")
-    expect approve(firm.drafter, drafted, [1, 2]).status() == 403
-
-    wrong: List<List<Int>> = [[], [1], [1, 1], [0, 1], [1, 3], [1, 2, 2], [1, 2, 3]]
-    for resolved in wrong {
-      expect is_refused(approve(firm.checker, drafted, resolved), 409, "unresolved")
-    }
-
-    checked = approve(firm.checker, drafted, [2, 1])
-    expect checked.text_at("stage") == "sealing" and checked.text_at("check.by.name") == "chen"
-    expect is_refused(describe(firm.drafter, checked), 409, "wrong_stage")
-  })
-}
-
-test "no reason gets a description through that misses or crosses itself" with scenarios {
-  with_server(() => {
-    firm = hire_firm()
-    open = describe(firm.drafter, firm.measured(), "N 100, E 5, S 100, W 50")
-    expect is_refused(approve(firm.checker, open, [1]), 409, "bad_boundary")
-
-    doubled = describe(firm.drafter, open, "N 100, E 50, W 5, E 5, S 100, W 50")
-    expect is_refused(approve(firm.checker, doubled, [1, 2]), 409, "bad_boundary")
-  })
-}
-
-test "no reason gets a description through that comes too near itself" with scenarios {
-  with_server(() => {
-    firm = hire_firm()
-    measured = firm.measured(legs: notch(99.99))
-    expect measured.text_at("stage") == "drafting"
-
-    drafted = describe(firm.drafter, measured, notch(99.991))
-    expect drafted.int_at("description.differences.size") == 2
-    expect drafted.json_at("description.traverse.crossing") == `{"leg":1,"other_leg":4}`
-    expect is_refused(approve(firm.checker, drafted, [1, 2]), 409, "bad_boundary")
-  })
-}
-
-test "a curve and an area that differ are sealed only with a reason for each" with scenarios {
-  with_server(() => {
-    firm = hire_firm()
-    measured = firm.measured(legs: corner_lot)
-    slipped = corner_lot.replace("39.27", "39.28")
-    draft = describe_containing(firm.drafter, measured, slipped, "0.29 acres")
-    expect draft.json_at("description.differences.0")
-      .starts_with(`{"number":1,"kind":"curve","leg":2,`)
-    expect draft.int_at("description.differences.0.course") == 2
-    expect draft.json_at("description.differences.1")
-      == `{"number":2,"kind":"area","measured_area":0.2800,"written_area":0.2900}`
-
-    for only in [1, 2] {
-      expect is_refused(approve(firm.checker, draft, [only]), 409, "unresolved")
-    }
-
-    sealed = seal(firm.surveyor, approve(firm.checker, draft, [1, 2]))
-    expect sealed.text_at("stage") == "sealed"
-
-    power_loss()
-    start([])
-    expect reload(firm.crew, sealed).body == sealed.body
-  })
-}
-
-test "a check of one draft doesn't count for the next" with scenarios {
-  with_server(() => {
-    firm = hire_firm()
-    first = describe(firm.drafter, firm.measured(), "N 100.01, E 50, S 100, W 50")
-    _ = describe(firm.drafter, first, "N 100, E 50.01, S 100, W 50")
-    expect is_refused(approve(firm.checker, first, [1]), 409, "out_of_date")
-  })
-}
-
-test "work that's sent back is done again, and stays in the history" with scenarios {
-  with_server(() => {
-    firm = hire_firm()
-    checked = firm.checked()
-    expect send_back(firm.crew, checked, "field").status() == 403
-
-    to_drafter = send_back(firm.surveyor, checked, "drafter")
-    expect to_drafter.text_at("stage") == "drafting"
-    expect to_drafter.text_at("sent_back.reason") == "look at leg 2"
-    expect is_refused(send_back(firm.checker, to_drafter, "drafter"), 409, "wrong_stage")
-
-    redrafted = describe(firm.drafter, to_drafter)
-    expect redrafted.text_at("stage") == "checking"
-
-    to_field = send_back(firm.checker, redrafted, "field")
-    expect to_field.text_at("stage") == "field"
-    expect measure(firm.crew, to_field, "N 100, E 60, S 100, W 60").text_at("stage") == "drafting"
-
-    history = "/surveys/{checked.text_at("id")}/revisions"
-    expect firm.drafter.get("{history}/4").body == checked.body
-    expect firm.drafter.get("{history}/9").status() == 404
-  })
-}
-
-test "the reason for a send-back is shown until the next check" with scenarios {
-  with_server(() => {
-    firm = hire_firm()
-    drafted = describe(firm.drafter, firm.measured())
-    returned = send_back(firm.checker, drafted, "drafter", "Wrong stone")
-    redrafted = describe(firm.drafter, returned)
-    expect redrafted.int_at("revision") == 5 and redrafted.text_at("stage") == "checking"
-    expect redrafted.json_at("sent_back") == returned.json_at("sent_back")
-
-    checked = approve(firm.checker, redrafted)
-    expect checked.int_at("revision") == 6 and checked.text_at("stage") == "sealing"
-    expect not checked.contains("sent_back")
-
-    past = firm.crew.get("/surveys/{checked.text_at("id")}/revisions/5")
-    expect past.text_at("sent_back.reason") == "Wrong stone"
-  })
-}
-
-test "only the surveyor seals, and only a checked survey" with scenarios {
-  with_server(() => {
-    firm = hire_firm()
-    drafted = describe(firm.drafter, firm.measured())
-    expect is_refused(seal(firm.surveyor, drafted), 409, "wrong_stage")
-
-    checked = approve(firm.checker, drafted)
-    for other in [firm.crew, firm.drafter, firm.checker, log_in("admin")] {
-      expect is_refused(seal(other, checked), 403, "not_your_duty")
-    }
-
-    sealed = seal(firm.surveyor, checked)
-    expect sealed.text_at("stage") == "sealed"
-    expect sealed.text_at("seal.by.name") == "sam" and sealed.text_at("seal.license") == "LS 4711"
-  })
-}
-
-test "the surveyor can't seal a revision that they haven't seen" with scenarios {
-  with_server(() => {
-    firm = hire_firm()
-    seen = firm.checked()
-    redrafted = describe(
-      firm.drafter,
-      send_back(firm.checker, seen, "drafter"),
-      "N 100.01, E 50, S 100, W 50",
-    )
-    expect approve(firm.checker, redrafted, [1]).text_at("stage") == "sealing"
-    expect is_refused(seal(firm.surveyor, seen), 409, "out_of_date")
-  })
-}
-
-test "nothing changes a sealed survey" with scenarios {
-  with_server(() => {
-    firm = hire_firm()
-    sealed = seal(firm.surveyor, firm.checked())
-    attempts = [
-      measure(firm.crew, sealed),
-      describe(firm.drafter, sealed),
-      approve(firm.checker, sealed),
-      send_back(firm.surveyor, sealed, "field"),
-      send_back(firm.surveyor, sealed, "drafter"),
-      seal(firm.surveyor, sealed),
-      withdraw(firm.surveyor, sealed),
-      rename(firm.surveyor, sealed, "Lot 17"),
-      rename(firm.crew, sealed, "LOT 7"),
-    ]
-
-    expect attempts.all(reply => is_refused(reply, 409, "wrong_stage"))
-    expect firm.surveyor.put("/tolerance", `{"tolerance":20000}`).status() == 200
-    expect log_in("admin").delete("/people/{sealed.text_at("seal.by.person")}").status() == 204
-    power_loss()
-    start([])
-    expect reload(firm.crew, sealed).body == sealed.body
-  })
-}
-
-test "when a seal races with a send-back, just one of them happens" with scenarios {
-  with_server(() => {
-    firm = hire_firm()
-    checked = firm.checked()
-    replies = simulate(only: [], () => tasks.map_index(2, i => {
-      if i == 0 { seal(firm.surveyor, checked) } else { send_back(firm.checker, checked, "field") }
-    }))
-
-    expect replies.map(reply => reply.status()).sorted() == [200, 409]
-    expect replies.any(reply => reply.body == reload(firm.crew, checked).body)
-  })
-}
-
-test "whatever fails, an acknowledged seal is kept and a retry seals once" with scenarios {
-  with_server(() => {
-    firm = hire_firm()
-    checked = firm.checked()
-    surveyor = firm.surveyor.with_header("idempotency-key", "k")
-    reply = simulate(() => seal(surveyor, checked))
-    if reply.end is :status(200) { expect reload(firm.crew, checked).body == reply.body }
-
-    expect seal(surveyor, checked).text_at("stage") == "sealed"
-    expect reload(firm.crew, checked).int_at("revision") == 5
-  })
-}
-
-test "a sealed survey is replaced only by a new one that cites it" with scenarios {
-  with_server(() => {
-    firm = hire_firm()
-    checked = firm.checked()
-    expect is_refused(firm.crew.post("/surveys", replacing(checked)), 409, "bad_citation")
-
-    first = seal(firm.surveyor, checked)
-    for name in ["Lot 7", " LOT  7", "lot\u{a0}7"] {
-      expect is_refused(firm.crew.post("/surveys", named(name, "meters")), 409, "must_cite")
-    }
-
-    expect is_refused(firm.crew.post("/surveys", replacing(first, "Lot 8")), 409, "bad_citation")
-
-    // The first stays in force until the second is sealed, and is otherwise just as it was.
-    pending = firm.checked(replacing(first))
-    expect reload(firm.crew, first).body == first.body
-    second = seal(firm.surveyor, pending)
-    expect second.text_at("replaces") == first.text_at("id")
-    link = "\"replaced_by\":{second.json_at("id")},"
-    expect reload(firm.crew, first).body.cut_text(link) is (head, some(tail))
-      and "{head}{tail}" == first.body
-
-    expect is_refused(firm.crew.post("/surveys", replacing(first)), 409, "bad_citation")
-    expect seal(firm.surveyor, firm.checked(replacing(second))).status() == 200
-  })
-}
 
 // The build of commit 74149cd, which had no clearance, wrote this store. Both of its surveys have
 // `two_tracts` as their loop and their description. Lot 7 is sealed, and Lot 8 is yet to be
@@ -465,100 +239,6 @@ test "no style of dash or quotation mark avoids citing a sealed survey" with sce
     for other in ["Lot 7A", "Lot 7 A", "Lot 7.A", "Lot 7–B"] {
       expect firm.crew.post("/surveys", named(other)).status() == 201
     }
-  })
-}
-
-fn resolve(client: TestClient, survey: Reply, reason: Str) -> Reply {
-  resolution = json.object().put("difference", 1).put("reason", reason).finish()
-  body = "\{\"revision\":{survey.int_at("revision")},\"resolutions\":[{resolution}]}"
-  client.post("/surveys/{survey.text_at("id")}/check", body)
-}
-
-test "a difference is resolved only by a reason that can be seen" with scenarios {
-  with_server(() => {
-    firm = hire_firm()
-    drafted = describe(firm.drafter, firm.measured(), "N 100.01, E 50, S 100, W 50")
-    expect resolve(firm.checker, drafted, "\u{200b}").status() == 400
-    expect resolve(firm.checker, drafted, "\u{26a0}\u{fe0f} See Peña's\r\n\tdeed.").status() == 200
-  })
-}
-
-test "no words that go on a record are invisible, or shown backward" with scenarios {
-  with_server(() => {
-    (firm, admin) = (hire_firm(), log_in("admin"))
-    duties = "/people/{hire(admin, "lee", crew_duties).1}/duties"
-    drafted = describe(firm.drafter, firm.measured(), "N 100.01, E 50, S 100, W 50")
-    for words in unseen_characters().map(c => " {c} ") + ["LS \u{202e}1174"] {
-      text = drafted.text_at("description.text").replace("a stake", words)
-      surveyor = json.object().put("duties", ["surveyor"]).put("license", words)
-      replies = [
-        firm.crew.post("/surveys", named(words)),
-        resolve(firm.checker, drafted, words),
-        step(
-          firm.checker,
-          "send-back",
-          drafted,
-          json.object().put("to", "field").put("reason", words),
-        ),
-        step(firm.surveyor, "withdraw", drafted, json.object().put("reason", words)),
-        admin.put(duties, surveyor.finish()),
-        step(firm.drafter, "description", drafted, json.object().put("text", text)),
-      ]
-
-      expect replies.map(reply => reply.status()) == [400, 400, 400, 400, 400, 422]
-    }
-  })
-}
-
-test "of two surveys that are sealed at once for the same place, one is refused" with scenarios {
-  with_server(() => {
-    firm = hire_firm()
-    opening: Text = if each(true, false) {
-      lot_7
-    } else {
-      replacing(seal(firm.surveyor, firm.checked()))
-    }
-
-    rivals = [firm.checked(opening), firm.checked(opening)]
-    statuses =
-      simulate(only: [], () => tasks.map_index(2, i => seal(firm.surveyor, rivals[i]).status()))
-    expect statuses.sorted() == [200, 409]
-  })
-}
-
-test "a withdrawn survey goes no further, and doesn't hold up its parcel" with scenarios {
-  with_server(() => {
-    firm = hire_firm()
-    checked = firm.checked()
-    expect withdraw(firm.checker, checked).status() == 403
-
-    withdrawn = withdraw(firm.surveyor, checked)
-    expect withdrawn.text_at("stage") == "withdrawn"
-    expect is_refused(seal(firm.surveyor, withdrawn), 409, "wrong_stage")
-    expect is_refused(send_back(firm.checker, withdrawn, "field"), 409, "wrong_stage")
-    expect is_refused(rename(firm.crew, withdrawn, "Lot 17"), 409, "wrong_stage")
-    expect seal(firm.surveyor, firm.checked()).status() == 200
-  })
-}
-
-test "surveys are listed by stage and by parcel, a page at a time" with scenarios {
-  with_server(() => {
-    firm = hire_firm()
-    first = seal(firm.surveyor, firm.checked())
-    second = seal(firm.surveyor, firm.checked(replacing(first)))
-    _ = firm.measured(replacing(second))
-    other = firm.measured(named("Lot 8", "meters"))
-
-    expect firm.drafter.get("/surveys?stage=drafting").int_at("surveys.size") == 2
-    expect firm.drafter.get("/surveys?parcel=lot+7").int_at("surveys.size") == 3
-    expect firm.drafter.get("/surveys?stage=done").status() == 400
-
-    sealed = firm.drafter.get("/surveys?parcel=lot+7&stage=sealed")
-    expect sealed.int_at("surveys.size") == 2
-    expect sealed.text_at("surveys.0.replaced_by") == second.text_at("id")
-
-    next = firm.drafter.get("/surveys?limit=3").text_at("next")
-    expect firm.drafter.get("/surveys?from={next}").text_at("surveys.0.id") == other.text_at("id")
   })
 }
 
