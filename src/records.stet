@@ -4,8 +4,9 @@ import format { Flat }
 import json { Json }
 import server/http { Request, SignedIn }
 import server/verbs { Verbs }
+import ./parcel_name { Parcel, namesake_key }
 import ./state { database, State }
-import ./survey { Parcel, Stage, Survey, namesake_key }
+import ./survey { Stage, Survey }
 
 pub fn add_routes(edit router: http.Router<Text>) {
   router.read("GET /surveys", list)

@@ -2,8 +2,9 @@
 import server/saved_state { Tx }
 import server/store
 import ./closure { Tolerance }
+import ./parcel_name { namesake_key, parcel_key }
 import ./person { Duty, Person }
-import ./survey { Stamp, Survey, namesake_key, parcel_key }
+import ./survey { Stamp, Survey }
 
 pub const admin_role = 1
 

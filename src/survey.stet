@@ -2,41 +2,18 @@
 // returns the next revision, or fails with what to tell its sender.
 import error
 import json { Json }
-import unicode
 import server/store
 import ./area
 import ./closure { Tolerance }
 import ./comparison { Difference, accounts_for, all_agree, all_differences }
 import ./description
 import ./leg { Legs, Unit }
-import ./legibility { plainly_typed }
+import ./legibility { is_written }
+import ./parcel_name { Parcel }
 import ./person { License }
 import ./traverse { Traverse, is_sound, judge }
 
-// A parcel's number or name, on one line.
-pub type Parcel = Text
-  where 1 <= it.size <= 200 and is_written(it) and it.chars.all(c => not c.is_unsafe_to_print())
-
-// Two names are of the same parcel if they differ only in case and spacing.
-pub fn parcel_key(name: Str) -> Text {
-  var spaced = ""
-  for c in unicode.name_key(name).chars {
-    spaced.push_char(if c.is_space() { ' ' } else { c })
-  }
-
-  spaced.words().list().join(" ")
-}
-
-// A looser key, which names also share if they differ in the style of their dashes, quotes or i's.
-// Unlike `parcel_key`, it isn't stored, so it can change.
-pub fn namesake_key(name: Str) -> Text {
-  plain = plainly_typed(unicode.nfd(unicode.name_key(name)))
-  parcel_key(plain.replace("ı", "i").replace("i\u{307}", "i"))  // İ is now an i and a dot.
-}
-
 pub type Reason = Text where 1 <= it.size <= 1_000 and is_written(it)
-
-fn is_written(text: Str) -> Bool { not unicode.trim(text).is_empty() }
 
 // Who did something, and when. The name is the one that they had then.
 pub data Stamp is Json { person: Text, name: Text, at: Moment }

@@ -5,10 +5,11 @@ import server/http { Request, Response, SignedIn }
 import server/verbs { Verbs }
 import ./access
 import ./leg { Legs, Unit }
-import ./legibility { is_hidden, is_legible }
+import ./legibility { is_legible }
+import ./parcel_name { Parcel, check_name }
 import ./records
 import ./state { database, State }
-import ./survey { Desk, Parcel, Reason, Resolution, SentBack, Survey, Withdrawal, Wording }
+import ./survey { Desk, Reason, Resolution, SentBack, Survey, Withdrawal, Wording }
 
 pub fn add_routes(edit router: http.Router<Text>) {
   router.write("POST /surveys", open)
@@ -30,22 +31,13 @@ data NewSurvey is Json { parcel: Parcel, unit: Unit, replaces: Text? }
 fn open(caller: SignedIn<Text>, request: Request, new: NewSurvey) -> Response {
   database.write(request, caller, (state, tx) => {
     survey = Survey(new.parcel, new.unit, new.replaces, access.permit(state, tx, :open))
-    check_name(survey)
+    check_name(survey.parcel, is_replacement: survey.replaces is not none)
     check_citation(state, survey)
     id = tx.new_id()
     if state.surveys.has(id) { panic("a new id is in use") }
     state.save(id, survey)
     http.json_of(201, records.view(state, id, survey))
   })
-}
-
-// A name with an invisible character would look like another parcel's, and not have to cite it.
-// This isn't in Parcel's type, so that a survey that has such a name can still be read and
-// replaced.
-fn check_name(survey: Survey) {
-  if survey.replaces is none and survey.parcel.chars.any(c => is_hidden(c)) {
-    fail error.bad_request("the parcel's name has an invisible character")
-  }
 }
 
 // This is tested again at the seal, since another survey of the parcel may be sealed in between.
@@ -181,7 +173,7 @@ fn rename(caller: SignedIn<Text>, request: Request, id: Str, correction: Correct
   database.write(request, caller, (state, tx) => {
     by = access.permit(state, tx, :rename)
     renamed = survey_at(state, id, correction.revision).renamed_to(correction.parcel, by)
-    check_name(renamed)
+    check_name(renamed.parcel, is_replacement: renamed.replaces is not none)
     check_citation(state, renamed)
     save(edit state, id, renamed)
   })
