@@ -45,19 +45,20 @@ fn check_citation(state: State, survey: Survey) {
   // No namesake keeps a survey that's in force from being replaced, however names are compared.
   claim if survey.replaces is not none and state.has_right_citation(survey) { succeeds }
 
-  is_respelled = survey.replaces is none and state.has_sealed_namesake(survey.parcel)
-  if state.has_right_citation(survey) and not is_respelled { return }
-  if survey.replaces is none {
-    fail error.conflict(
-      "the parcel has a sealed survey, which a new one has to cite",
-      code: "must_cite",
-    )
+  match survey.replaces {
+    none => if not state.has_right_citation(survey) or state.has_sealed_namesake(survey.parcel) {
+      fail error.conflict(
+        "the parcel has a sealed survey, which a new one has to cite",
+        code: "must_cite",
+      )
+    }
+    some(_) => if not state.has_right_citation(survey) {
+      fail error.conflict(
+        "what it cites isn't the sealed survey in force for that parcel, as its name is spelled",
+        code: "bad_citation",
+      )
+    }
   }
-
-  fail error.conflict(
-    "what it cites isn't the sealed survey in force for that parcel, as its name is spelled",
-    code: "bad_citation",
-  )
 }
 
 // Each step names the revision that its sender was looking at, so that nobody overwrites, approves
