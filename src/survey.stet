@@ -232,11 +232,11 @@ pub fn Survey.sealed(self, seal: Seal) -> Survey {
   Survey { ..self, revision: @revision + 1, seal }
 }
 
-// Whether this is `checked` with a seal on it, and with nothing else changed.
-pub fn Survey.is_sealed_copy_of(self, checked: Survey) -> Bool {
-  checked.stage() is :sealing
+// Whether this is `old_survey` with a seal on it, and with nothing else changed.
+pub fn Survey.is_sealed_copy_of(self, old_survey: Survey) -> Bool {
+  old_survey.stage() is :sealing
     and @seal is not none
-    and self == Survey { ..checked, revision: @revision, seal: @seal }
+    and self == Survey { ..old_survey, revision: @revision, seal: @seal }
 }
 
 // Corrects a mistyped name.
@@ -249,9 +249,9 @@ pub fn Survey.renamed_to(self, parcel: Parcel, by: Stamp) -> Survey {
   Survey { ..self, revision: @revision + 1, parcel, renamed: Renamed { from: @parcel, by } }
 }
 
-// Whether this is `earlier` with nothing changed but its name and the record of that.
-pub fn Survey.is_renamed_copy_of(self, earlier: Survey) -> Bool {
-  self == Survey { ..earlier, revision: @revision, parcel: @parcel, renamed: @renamed }
+// Whether this is `old_survey` with nothing changed but its name and the record of that.
+pub fn Survey.is_renamed_copy_of(self, old_survey: Survey) -> Bool {
+  self == Survey { ..old_survey, revision: @revision, parcel: @parcel, renamed: @renamed }
 }
 
 // Ends a survey that won't be sealed, as when a rival was sealed first.
