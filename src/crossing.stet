@@ -202,6 +202,52 @@ spec fn keep_clear(legs: [Leg], closes: Bool, i: Int, j: Int) -> Bool {
     }
 }
 
+// `keep_clear` has the same cases as the code, so one slip could be in both. This checks it, by
+// saying in other terms what has to be so of a loop in which `find` finds nothing.
+pub proof fn clear_loop_never_touches_itself(legs: [Leg], closes: Bool) {
+  require every j in 1..legs.size {
+    every i in 0..j { keep_clear(legs, closes, i, j) }
+  }
+
+  // Straight legs that aren't neighbors have no point in common.
+  claim every j in 2..legs.size {
+    every i in 0..j - 1 {
+      (i == 0 and j == legs.size - 1)
+        or not are_straight(legs[i], legs[j])
+        or are_apart(
+          corner(legs, i, closes),
+          corner(legs, i + 1, closes),
+          corner(legs, j, closes),
+          corner(legs, j + 1, closes),
+        )
+    }
+  }
+
+  // In a loop that closes, each corner that has a straight leg is also clear of the other straight
+  // legs, apart from the two that meet there.
+  claim if closes {
+    every at in 0..legs.size {
+      every i in 0..legs.size {
+        at == i
+          or at == i + 1
+          or (at == 0 and i == legs.size - 1)
+          or not (are_straight(legs[i], legs[at])
+            or are_straight(legs[i], legs[if at == 0 { legs.size - 1 } else { at - 1 }]))
+          or is_clear_of(corner(legs, at, true), corner(legs, i, true), corner(legs, i + 1, true))
+      }
+    }
+  }
+
+  // And no straight leg runs back along a straight one before it, which for the first is the last.
+  claim every j in 1..legs.size {
+    not (are_straight(legs[j - 1], legs[j]) and legs[j - 1].bearing.is_opposite(legs[j].bearing))
+  }
+
+  claim if closes and legs.size > 1 and are_straight(legs[0], legs[legs.size - 1]) {
+    not legs[0].bearing.is_opposite(legs[legs.size - 1].bearing)
+  }
+}
+
 // A neighbor that runs back along the other is found by its bearing too, since closing the loop
 // turns its last line a little.
 fn clash(legs: [Leg], closes: Bool, lines: [Line], i: Int, j: Int) -> Bool {
@@ -254,51 +300,6 @@ pub fn find(legs: [Leg], closes: Bool) -> Crossing? {
       and every j in 1..late {
         every i in 0..j { keep_clear(legs, closes, i, j) }
       }
-  }
-
-  // If none is found, straight legs that aren't neighbors have no point in common.
-  claim if result is none {
-    every j in 2..legs.size {
-      every i in 0..j - 1 {
-        (i == 0 and j == legs.size - 1)
-          or not are_straight(legs[i], legs[j])
-          or are_apart(
-            corner(legs, i, closes),
-            corner(legs, i + 1, closes),
-            corner(legs, j, closes),
-            corner(legs, j + 1, closes),
-          )
-      }
-    }
-  }
-
-  // In a loop that closes, each corner that has a straight leg is also clear of the other straight
-  // legs, apart from the two that meet there.
-  claim if result is none and closes {
-    every at in 0..legs.size {
-      every i in 0..legs.size {
-        at == i
-          or at == i + 1
-          or (at == 0 and i == legs.size - 1)
-          or not (are_straight(legs[i], legs[at])
-            or are_straight(legs[i], legs[if at == 0 { legs.size - 1 } else { at - 1 }]))
-          or is_clear_of(corner(legs, at, true), corner(legs, i, true), corner(legs, i + 1, true))
-      }
-    }
-  }
-
-  // And no straight leg runs back along a straight one before it, which for the first is the last.
-  claim if result is none {
-    every j in 1..legs.size {
-      not (are_straight(legs[j - 1], legs[j]) and legs[j - 1].bearing.is_opposite(legs[j].bearing))
-    }
-  }
-
-  claim if result is none
-      and closes
-      and legs.size > 1
-      and are_straight(legs[0], legs[legs.size - 1]) {
-    not legs[0].bearing.is_opposite(legs[legs.size - 1].bearing)
   }
 
   lines = lines_of(legs, closes)
