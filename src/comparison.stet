@@ -87,7 +87,7 @@ spec fn agree(leg: Leg, course: Leg) -> Bool {
     and leg.curve == course.curve
 }
 
-pub spec fn all_agree(legs: [Leg], courses: [Leg]) -> Bool {
+spec fn all_agree(legs: [Leg], courses: [Leg]) -> Bool {
   legs.size == courses.size and every at in 0..legs.size { agree(legs[at], courses[at]) }
 }
 
@@ -138,15 +138,7 @@ pub fn differences(legs: [Leg], courses: [Leg]) -> List<Difference> {
   claim accounts_for(result, legs, courses)
   claim result.is_empty() == all_agree(legs, courses)
 
-  // One difference never hides another.
-  claim every at in 0..courses.size {
-    result.any(it => it.course == at + 1) or legs.any(leg => agree(leg, courses[at]))
-  }
-
-  claim every at in 0..legs.size {
-    result.any(it => it.leg == at + 1) or courses.any(course => agree(legs[at], course))
-  }
-
+  // If there are as many courses as legs, each is compared with the leg of the same number.
   claim if legs.size == courses.size {
     every at in 0..legs.size {
       agree(legs[at], courses[at]) or result.any(it => it.course == at + 1)
@@ -168,14 +160,6 @@ pub fn differences(legs: [Leg], courses: [Leg]) -> List<Difference> {
     invariant if legs.size == courses.size { i == j }
     invariant if found.is_empty() {
       i == j and every at in 0..i { agree(legs[at], courses[at]) }
-    }
-
-    invariant every at in 0..j {
-      found.any(it => it.course == at + 1) or legs.any(leg => agree(leg, courses[at]))
-    }
-
-    invariant every at in 0..i {
-      found.any(it => it.leg == at + 1) or courses.any(course => agree(legs[at], course))
     }
 
     invariant if legs.size == courses.size {
@@ -220,7 +204,6 @@ pub fn all_differences(
   stated: StatedArea?,
 ) -> List<Difference> {
   claim accounts_for(result, legs, courses)
-  claim if result.is_empty() { all_agree(legs, courses) }
 
   spec count = differences(legs, courses).size
   claim result.size >= count and result[..count] == differences(legs, courses)

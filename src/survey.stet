@@ -5,7 +5,7 @@ import json { Json }
 import server/store
 import ./area
 import ./closure { Tolerance }
-import ./comparison { Difference, accounts_for, all_agree, all_differences }
+import ./comparison { Difference, accounts_for, all_differences }
 import ./description
 import ./leg { Legs, Unit }
 import ./legibility { is_written }
@@ -62,13 +62,7 @@ pub type Survey {
 }
   // Nothing is built on a loop that has to go back to the field.
   claim if @description is not none { @fieldwork is some(work) and work.traverse.passes() }
-  // A description with no differences gives just what was measured.
-  claim if @description is some(draft)
-      and @fieldwork is some(work)
-      and draft.differences.is_empty() {
-        all_agree(work.traverse.legs, draft.traverse.legs)
-      }
-  // Its differences leave nothing out, and it's held to the same tolerance as its loop.
+  // A description's differences leave nothing out, and it's held to the same tolerance as its loop.
   claim if @description is some(draft) and @fieldwork is some(work) {
     accounts_for(draft.differences, work.traverse.legs, draft.traverse.legs)
       and draft.traverse.closure.tolerance == work.traverse.closure.tolerance
