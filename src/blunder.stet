@@ -30,18 +30,28 @@ fn with_distance(leg: Leg, thousandths: F64) -> Leg {
   Leg { ..leg, distance: Length.units(thousandths.round().to_int_clamped(1, 1_000_000_000)) }
 }
 
+// The distance at which the square of the miss is furthest below the square of what's allowed.
+// `along` is the one that leaves the least miss, and both are in thousandths.
+//
+// At 1:1 there's no such distance, and this divides by zero. That's safe, since the float is then
+// infinite or NaN, which `with_distance` takes for the longest or the shortest leg. Like any other,
+// that leg is only suggested if it closes the loop.
+fn roomiest_distance(along: F64, others: Length, tolerance: Tolerance) -> F64 {
+  along + (along + F64(others.units)) / F64(tolerance * tolerance - 1)
+}
+
 // The distance that leaves the least miss, unless only a longer one closes the loop. That can be so
 // at a very loose tolerance, since a longer loop may miss by more.
 fn with_best_distance(leg: Leg, gap: Point, others: Length, tolerance: Tolerance) -> Leg {
+  // The gap reaches `ahead / scale` thousandths along the leg. That's rounded in whole numbers,
+  // since a float could put it on the wrong side of a half.
   step = direction(leg.bearing)
-  thousandths =
-    gap.dot(step).div_round(step.squared_length(), :half_even) else panic("no direction is zero")
-  nearest = with_distance(leg, F64(thousandths))
+  (ahead, scale) = (gap.dot(step), step.squared_length())
+  rounded = ahead.div_round(scale, :half_even) else panic("no direction is zero")
+  nearest = with_distance(leg, F64(rounded))
   if closes_with(nearest, gap, others, tolerance) { return nearest }
 
-  // This is where the square of the miss is furthest below the square of what's allowed.
-  along = F64(gap.dot(step)) / F64(step.squared_length())
-  longer = with_distance(leg, along + (along + F64(others.units)) / F64(tolerance * tolerance - 1))
+  longer = with_distance(leg, roomiest_distance(F64(ahead) / F64(scale), others, tolerance))
   if closes_with(longer, gap, others, tolerance) { longer } else { nearest }
 }
 

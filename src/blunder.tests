@@ -57,6 +57,18 @@ test "a wrong distance is a suspect even if the least miss would leave too short
     == [(2, 2_600, 100), (4, 259.999, 100.5087)]
 }
 
+test "a best fit that's halfway between two thousandths takes the even one" {
+  // The first leg goes exactly 50.0005 east.
+  expect closing_distances("N 30-00-00 E 100.001, S 86.603, W 500") == [(3, 50, 0.0006)]
+}
+
+test "at 1:1, a loop whose chords are longer than its arcs may need the longest leg to close" {
+  legs = loop_of("N 0.021 (left 1 0.001), N 0.021 (left 1 0.001), E 0.001")
+  expect not closure.of(legs, 1).is_within_tolerance
+  expect named(legs, 1) == [(1, :bearing), (2, :bearing), (3, :distance)]
+  expect suspects(legs, 1)[2].best_fit.distance == 1_000_000
+}
+
 test "a best fit that misses by exactly the tolerance would close, whichever way it faces" {
   legs = turned(loop_of("N 250.05, E 520, S 249.95, W 250"), each(0..360) * 3600)
   expect suspects(legs, 10_000).any(suspect => {

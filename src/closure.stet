@@ -42,7 +42,11 @@ pub spec fn closes(legs: [Leg], tolerance: Int) -> Bool {
 pub fn is_within(end: Point, length: Length, tolerance: Tolerance) -> Bool {
   claim result == is_small_miss(end.north, end.east, length.units, tolerance)
 
-  allowed = i128(length.units) * (grains_per_thousandth + tolerance)
+  // A thousandth is a billion grains, so a billionth of the perimeter is a grain per thousandth.
+  (grains, billionth) = (i128(length.units) * grains_per_thousandth, i128(length.units))
+
+  // The miss may be `grains / tolerance + billionth`. This is that times the tolerance.
+  allowed = grains + billionth * tolerance
   end.squared_length() <= allowed * allowed / (tolerance * tolerance)
 }
 
