@@ -1,7 +1,7 @@
 // The area that a loop encloses, and the one that a description states.
-import ./crossing { corner }
+import ./crossing { corner, lines_of }
 import ./leg { Curve, Leg, Legs }
-import ./plane { grains_per_thousandth, grains_per_unit, offset, start }
+import ./plane { grains_per_thousandth, grains_per_unit }
 
 // In the square of the survey's unit.
 pub type Area = Decimal(2)
@@ -41,19 +41,14 @@ pub fn of(legs: Legs) -> Area {
     < (2 * result.units + 1) * hundredth
 
   // This is above 0 if the loop goes clockwise, and a curve to the right then bulges out.
-  var twice: i128 = 0, from = start
-  for at, leg in legs {
-    invariant from.north == corner(legs, at, true).north
-      and from.east == corner(legs, at, true).east
+  var twice: i128 = 0
+  for at, line in lines_of(legs, closes: true) {
     invariant twice == twice_swept(legs, at)
 
-    to = if at == legs.size - 1 { start } else { from.plus(offset(leg)) }
-    twice += from.cross(to)
-    if leg.curve is some(curve) {
+    twice += line.from.cross(line.to)
+    if legs[at].curve is some(curve) {
       twice += if curve.turn is :right { twice_segment(curve) } else { -twice_segment(curve) }
     }
-
-    from = to
   }
 
   hundredths = twice.abs().div_round(2 * square_grains_per_hundredth, :half_up) else never

@@ -14,7 +14,7 @@ const clearance = i128(10 * grains_per_thousandth)
 pub data Crossing is Json { leg: Int, other_leg: Int }
 
 // A leg as it lies on the ground.
-data Line { from: Point, to: Point }
+pub data Line { from: Point, to: Point }
 
 // A Point with no limit on its size, for claims.
 pub spec data Spot { north: Int, east: Int }
@@ -132,7 +132,7 @@ spec fn is_drawing_of(lines: [Line], legs: [Leg], closes: Bool) -> Bool {
 
 // A loop that's within tolerance is taken to end exactly at its start. Otherwise another leg could
 // slip through the small gap there, and a figure of eight would pass.
-fn lines_of(legs: [Leg], closes: Bool) -> List<Line> {
+pub fn lines_of(legs: [Leg], closes: Bool) -> List<Line> {
   claim is_drawing_of(result, legs, closes)
 
   var lines = List<Line>(), from = start
@@ -166,10 +166,10 @@ spec fn are_arcs_of(arcs: [Arc], legs: [Leg], closes: Bool) -> Bool {
 }
 
 // Each leg as it's drawn between its corners, for the pairs that have a curve.
-fn arcs_of(legs: [Leg], closes: Bool) -> List<Arc> {
+fn arcs_of(legs: [Leg], closes: Bool, lines: [Line]) -> List<Arc> {
+  proved require is_drawing_of(lines, legs, closes)
   claim are_arcs_of(result, legs, closes)
 
-  lines = lines_of(legs, closes)
   List.filled_by(legs.size, at => Arc(lines[at].from, lines[at].to, legs[at].curve))
 }
 
@@ -303,7 +303,7 @@ pub fn find(legs: [Leg], closes: Bool) -> Crossing? {
   }
 
   lines = lines_of(legs, closes)
-  arcs = arcs_of(legs, closes)
+  arcs = arcs_of(legs, closes, lines)
   for j in 1..lines.size {
     for i in 0..j {
       is_crossing = if legs[i].curve is none and legs[j].curve is none {
