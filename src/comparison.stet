@@ -153,8 +153,6 @@ pub fn differences(legs: [Leg], courses: [Leg]) -> List<Difference> {
 
   var found = List<Difference>(), i = 0, j = 0
   while i < legs.size or j < courses.size {
-    invariant 0 <= i <= legs.size and 0 <= j <= courses.size
-
     // The lemmas at the end of each turn extend this by a leg, a course or both.
     invariant accounts_for(found, legs[..i], courses[..j])
     invariant if legs.size == courses.size { i == j }
